@@ -1,0 +1,68 @@
+import ./samples
+
+// Returns the message for the example rules with one mistake put in them.
+fn refusal(from: Str, to: Str) -> Text {
+  _ = Rules.read(samples.edited(samples.rules_json, from, to)) catch e { return "{e}" }
+  "accepted"
+}
+
+test "the example rules are read" {
+  tables = samples.example_rules().tables
+  expect tables.materials.get("PP") == 0.905
+  expect tables.stages[0].routes == [Route { when: :smaller_than(50), to: :discard }]
+  expect tables.districts[1].services[0].to == :stage("PET wash")
+}
+
+test "a name that refers to nothing is refused" {
+  expect refusal(`"liner": ["HDPE"]`, `"liner": ["EVA"]`)
+    == `role "liner": there's no material "EVA"`
+  expect refusal(`"bond": []`, `"bond": ["weld"]`) == `method "bond": there's no method "weld"`
+  expect refusal(`"breaks": ["perforated`, `"breaks": ["torn`)
+    == `stage "bale breaker": there's no method "torn shrink fit"`
+  expect refusal(`"dissolves": ["wash-off glue"]`, `"dissolves": ["salt"]`)
+    == `stage "PET wash": there's no material "salt"`
+  expect refusal(`"contains": ["steel"]`, `"contains": ["iron"]`)
+    == `stage "magnet": there's no material "iron"`
+  expect refusal(`{"stream": "cullet"}`, `{"stream": "sand"}`)
+    == `stage "glass crusher": there's no stream "sand"`
+  expect refusal(`{"stage": "magnet"}`, `{"stage": "sieve"}`)
+    == `stage "bale breaker": there's no stage "sieve"`
+  expect refusal(`"paper": 5`, `"card": 5`) == `stream "steel scrap": there's no material "card"`
+  expect refusal(`"collects": ["PET"]`, `"collects": ["pet"]`)
+    == `district "Valdivia", service "punto limpio": there's no material "pet"`
+}
+
+test "stages can't go round in circles" {
+  back = each("magnet", "bale breaker")
+  expect refusal(`{"stage": "optical sorter"}`, "\{\"stage\": \"{back}\"}")
+    == "stage \"magnet\": leads to stage \"{back}\", which must be listed after it"
+}
+
+test "tables that could be read in two ways are refused" {
+  expect refusal(`"Putre"`, `"ñuñoa"`) == `district "ñuñoa": is listed twice`
+  expect refusal(`"name": "magnet"`, `"name": "PET wash"`) == `stage "PET wash": is listed twice`
+  expect refusal(`"paper": 5`, `"steel": 5`)
+    == `stream "steel scrap": both recovers and tolerates material "steel"`
+}
+
+test "the grades have to fall, and cover every result" {
+  expect refusal(`"from_percent": 80`, `"from_percent": 95`)
+    == `grade "B": must start lower than the grade before it`
+  expect refusal(`"from_percent": 0`, `"from_percent": 1`)
+    == "grades: must end with one that starts from 0 percent"
+}
+
+test "there has to be a district" {
+  expect Rules.new(Tables { ..samples.example_rules().tables, districts: [] }) fails Invalid {
+    place: "districts",
+    ..,
+  }
+}
+
+test "a misspelled field or a number out of range is refused" {
+  expect refusal(`"dissolves"`, `"disolves"`)
+    == "stages[3].disolves: line 42: disolves isn't allowed here. Did you mean dissolves?"
+  expect refusal(`"PP": 0.905`, `"PP": 0`) == "materials.PP: must be more than 0"
+  expect refusal(`"paper": 5`, `"paper": 101`)
+    == "streams.steel scrap.tolerates.paper: must be from 0 to 100"
+}
