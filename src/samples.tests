@@ -1,9 +1,16 @@
 // Sample input that the tests share.
+import ./design { Design, Package }
 import ./rules { Rules }
 
 pub const rules_json: Str = embed "../example/rules.json"
+pub const bottle_json: Str = embed "../example/bottle.json"
 
 pub fn example_rules() -> Rules { Rules.read(rules_json) }
+
+// A PET bottle with a PP cap, and a paper label that's stuck on with hot melt.
+pub fn bottle() -> Design { Design.read(bottle_json) }
+
+pub fn checked(design: Design) -> Package { Package.new(example_rules(), design) }
 
 // Changes a sample, and makes sure that the change isn't lost to a later edit of the sample.
 pub fn edited(sample: Str, from: Str, to: Str) -> Text {

@@ -1,0 +1,97 @@
+// A member's description of a package, and the check of it against the association's tables.
+import json { Json }
+import ./input { Grams, Invalid, Length, Name, SquareCentimeters, named }
+import ./rules { Rules }
+
+pub type Weight = Grams where it > 0, "must be more than 0"
+pub type Area = SquareCentimeters where it >= 0, "can't be negative"
+
+pub data Design { name: Name, parts: List<Part>, attachments: List<Attachment> = [] }
+
+// Glue is a part too. It's attached to each of the parts that it holds together.
+pub data Part {
+  name: Name,
+  role: Text,
+  material: Text,
+  grams: Weight,
+  // The smallest hole that the part would fall through.
+  size_mm: Length,
+  // The outer surface, including any that other parts cover.
+  surface_cm2: Area,
+  // The part that this one hides with its own surface, as long as they're in the same piece.
+  covers: Text?,
+}
+
+// It makes no difference which of the two parts is named first.
+pub data Attachment { part: Text, to: Text, method: Text }
+
+pub Design is Json
+
+pub fn Design.read(source: [u8]) -> Design fails Invalid { input.decode<Design>(source) }
+
+// An attachment between the parts at two positions.
+pub data Link { from: Size, to: Size, method: Text }
+
+// A design that has been checked. From here on, a part is known by its position in `parts`.
+pub type Package {
+  pub readonly parts: List<Part>,
+  pub readonly links: List<Link>,
+  pub readonly grams: Weight,
+}
+  claim @grams == @parts.sum(part => part.grams)
+  claim every link in @links { link.from < @parts.size and link.to < @parts.size }
+
+pub fn Package.new(rules: Rules, design: Design) -> Package fails Invalid {
+  claim if succeeds { result.parts == design.parts }
+
+  input.check_distinct("part", design.parts.map(part => Text(part.name)))
+  for part in design.parts { check_part(rules, design.parts, part) }
+  links = design.attachments.map(attachment => link_of(rules, design.parts, attachment))
+  Package { parts: design.parts, links, grams: total_weight(design.parts) }
+}
+
+fn check_part(rules: Rules, parts: [Part], part: Part) {
+  place = named("part", part.name)
+  if not rules.tables.roles.has(part.role) { fail input.unknown(place, "role", part.role) }
+  if not rules.tables.materials.has(part.material) {
+    fail input.unknown(place, "material", part.material)
+  }
+
+  if part.covers is some(covered) {
+    if covered == part.name { fail Invalid { place, problem: "can't cover itself" } }
+    _ = position_of(parts, covered, place)
+  }
+}
+
+fn link_of(rules: Rules, parts: [Part], attachment: Attachment) -> Link {
+  place = "{named("attachment of", attachment.part)} {named("to", attachment.to)}"
+  if attachment.part == attachment.to {
+    fail Invalid { place, problem: "needs two different parts" }
+  }
+
+  if not rules.tables.methods.has(attachment.method) {
+    fail input.unknown(place, "method", attachment.method)
+  }
+
+  Link {
+    from: position_of(parts, attachment.part, place),
+    to: position_of(parts, attachment.to, place),
+    method: attachment.method,
+  }
+}
+
+fn position_of(parts: [Part], name: Str, place: Str) -> Size {
+  parts.find_where(part => part.name == name) else fail input.unknown(place, "part", name)
+}
+
+fn total_weight(parts: [Part]) -> Weight {
+  claim if succeeds { result == parts.sum(part => part.grams) }
+
+  var total: Grams = 0
+  for part in parts {
+    total = total.checked_add(Grams(part.grams))
+      else fail Invalid { place: "parts", problem: "weigh too much to add up" }
+  }
+
+  Weight.of(total) else fail Invalid { place: "parts", problem: "can't be empty" }
+}

@@ -1,0 +1,43 @@
+import ./samples
+
+// Returns the message for the example bottle with one mistake put in it.
+fn refusal(from: Str, to: Str) -> Text {
+  _ = samples.checked(Design.read(samples.edited(samples.bottle_json, from, to))) catch e {
+    return "{e}"
+  }
+
+  "accepted"
+}
+
+test "a design's parts are weighed and linked" {
+  bottle = samples.checked(samples.bottle())
+  expect bottle.grams == 31.4
+  expect bottle.links.map(link => (link.from, link.to)) == [(1, 0), (2, 3), (3, 0)]
+}
+
+test "a name that refers to nothing is refused" {
+  expect refusal(`"PP"`, `"PLA"`) == `part "cap": there's no material "PLA"`
+  expect refusal(`"role": "cap"`, `"role": "lid"`) == `part "cap": there's no role "lid"`
+  expect refusal(`"covers": "bottle"`, `"covers": "jar"`) == `part "label": there's no part "jar"`
+  expect refusal(`"to": "glue"`, `"to": "gum"`)
+    == `attachment of "label" to "gum": there's no part "gum"`
+  expect refusal(`"screw thread"`, `"hinge"`)
+    == `attachment of "cap" to "bottle": there's no method "hinge"`
+}
+
+test "a package that can't exist is refused" {
+  expect refusal(`"name": "cap"`, `"name": "Bottle"`) == `part "Bottle": is listed twice`
+  expect refusal(`"to": "glue"`, `"to": "label"`)
+    == `attachment of "label" to "label": needs two different parts`
+  expect refusal(`"covers": "bottle"`, `"covers": "label"`) == `part "label": can't cover itself`
+  expect refusal("2.2", "0") == "parts[1].grams: must be more than 0"
+  expect samples.checked(Design { name: "air", parts: [] }) fails Invalid {
+    place: "parts",
+    problem: "can't be empty",
+  }
+}
+
+test "a weight is never rounded, and never overflows" {
+  expect refusal("2.2", "2.2005") == "parts[1].grams: must have at most 3 digits after the point"
+  expect refusal("2.2", "9223372036854775.807") == "parts: weigh too much to add up"
+}
