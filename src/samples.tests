@@ -1,9 +1,10 @@
 // Sample input that the tests share.
 import ./design { Design, Package, Part, Weight }
-import ./rules { Rules }
+import ./rules { District, Rules }
 
 pub const rules_json: Str = embed "../example/rules.json"
 pub const bottle_json: Str = embed "../example/bottle.json"
+pub const sleeved_json: Str = embed "../example/sleeved-bottle.json"
 
 pub fn example_rules() -> Rules { Rules.read(rules_json) }
 
@@ -11,6 +12,25 @@ pub fn example_rules() -> Rules { Rules.read(rules_json) }
 pub fn bottle() -> Design { Design.read(bottle_json) }
 
 pub fn checked(design: Design) -> Package { Package.new(example_rules(), design) }
+
+pub fn district(name: Str) -> District {
+  example_rules().tables.districts.first_where(district => district.name == name)
+    else panic("no such district")
+}
+
+// The example bottle, with some of its parts made of other materials.
+pub fn bottle_with(changes: [(Str, Str)]) -> Design {
+  var design = bottle()
+  for (name, material) in changes {
+    edit part = design.parts.first_where(part => part.name == name) else panic("no such part")
+    part.material = material
+  }
+
+  design
+}
+
+// A PET bottle with a PP cap, in a PVC sleeve that hides nearly all of it.
+pub fn sleeved_bottle() -> Design { Design.read(sleeved_json) }
 
 // A part that's large enough to get past the example's screen.
 pub fn part(name: Str, material: Str, grams: Weight) -> Part {

@@ -1,0 +1,99 @@
+// Follows a package's parts through one district's collection, sorting and washing.
+import graph
+import ./design { Link, Package, Part }
+import ./rules { Destination, District, Rules, Service, Stage }
+import ./sorting
+
+pub type Place = uncollected | dissolved | sent(Destination)
+
+pub data Journey {
+  service: Text?,
+  // The positions of the stages that the part has been through.
+  stages: List<Size>,
+  place: Place,
+}
+
+// For each part, a number that it shares with just the parts in its piece.
+pub type Grouping = List<Size>
+
+pub data Trace {
+  // One for each part.
+  journeys: List<Journey>,
+  // The attachments that no stage has broken.
+  intact: List<Link>,
+  // The pieces that each stage sorted, by its position.
+  sorted_pieces: Map<Size, Grouping>,
+}
+
+pub fn follow(rules: Rules, district: District, package: Package) -> Trace {
+  var trace = collect(district, package)
+  for index in 0..rules.tables.stages.size { trace.pass_through(rules, package, index) }
+  trace
+}
+
+// Nobody takes a package apart at home, so each piece goes whole to the first service that collects
+// its main material.
+fn collect(district: District, package: Package) -> Trace {
+  grouping = group(package.parts.size, package.links)
+  starts = for_each_piece(package, grouping, piece => {
+    material = sorting.main_material(piece)
+    match district.services.first_where(service => service.collects.has(material)) {
+      some(service) => Journey { service: service.name, stages: [], place: :sent(service.to) }
+      none => Journey { service: none, stages: [], place: :uncollected }
+    }
+  })
+
+  Trace {
+    journeys: grouping.map(piece => starts[piece]),
+    intact: package.links,
+    sorted_pieces: Map(),
+  }
+}
+
+fn Trace.pass_through(edit self, rules: Rules, package: Package, index: Size) {
+  stage = rules.tables.stages[index]
+  if not @journeys.any(journey => journey.is_at(stage)) { return }
+
+  @intact =
+    @intact.filter(link => not (@journeys[link.from].is_at(stage) and breaks(stage, package, link)))
+  grouping = group(package.parts.size, @intact)
+  exits = for_each_piece(package, grouping, piece => sorting.destination(rules, stage, piece))
+  for position, edit journey in @journeys {
+    if not journey.is_at(stage) { continue }
+    journey.stages.push(index)
+    journey.place = if stage.dissolves.has(package.parts[position].material) {
+      :dissolved
+    } else {
+      :sent(exits[grouping[position]])
+    }
+  }
+
+  @sorted_pieces[index] = grouping
+}
+
+fn Journey.is_at(self, stage: Stage) -> Bool {
+  @place is :sent(:stage(name)) and name == stage.name
+}
+
+// A part that dissolves lets go of everything that it was attached to.
+fn breaks(stage: Stage, package: Package, link: Link) -> Bool {
+  stage.breaks.has(link.method)
+    or stage.dissolves.has(package.parts[link.from].material)
+    or stage.dissolves.has(package.parts[link.to].material)
+}
+
+pub fn group(part_count: Size, links: [Link]) -> Grouping {
+  var pieces = graph.UnionFind.new()
+  for link in links { _ = pieces.union(link.from, link.to) }
+  pieces.labels(part_count)
+}
+
+fn for_each_piece<T: Owned>(
+  package: Package,
+  grouping: Grouping,
+  decide: fn([Part]) -> T,
+) -> Map<Size, T> {
+  var pieces = Map<Size, List<Part>>()
+  for position, part in package.parts { pieces.get_or_insert(grouping[position], []).push(part) }
+  Map.of_pairs(pieces.map((piece, parts) => (piece, decide(parts))))
+}
