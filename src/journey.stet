@@ -71,6 +71,16 @@ fn Trace.pass_through(edit self, rules: Rules, package: Package, index: Size) {
   @sorted_pieces[index] = grouping
 }
 
+pub fn Journey.ends_in(self, stream: Str) -> Bool {
+  @place is :sent(:stream(name)) and name == stream
+}
+
+// The name of the last stage, or else of the service, that handled a part.
+pub fn Journey.last_stop(self, rules: Rules) -> Text {
+  if @stages.last() is some(index) { return rules.tables.stages[index].name }
+  @service else panic("the part was collected")
+}
+
 fn Journey.is_at(self, stage: Stage) -> Bool {
   @place is :sent(:stage(name)) and name == stage.name
 }

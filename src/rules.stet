@@ -51,6 +51,10 @@ pub data Grade { name: Name, from_percent: Share }
 
 pub Tables is Json
 
+pub fn District.collects(self, material: Str) -> Bool {
+  @services.any(service => service.collects.has(material))
+}
+
 // Tables that have been checked, so every name in them refers to something.
 pub type Rules { pub readonly tables: Tables }
 

@@ -1,0 +1,126 @@
+// Judges each stream that a package's parts reach, and grades the package by what's recovered.
+import ./design { Package, Part }
+import ./input { Grams, Share }
+import ./journey { Journey, Trace }
+import ./rules { District, Grade, Rules, Stream }
+
+// What became of a part. Each case holds the name of the stream or the stage where it ended.
+pub type Fate =
+  | recovered(Text)
+  | left_behind  // No service takes the piece that it's in.
+  | dissolved(Text)
+  | rejected(Text)       // This names the service, if the piece was discarded before any stage.
+  | wrong_stream(Text)   // The stream doesn't recover its material.
+  | not_collected(Text)  // The stream recovers its material, but the district doesn't collect it.
+  | spoiled(Text)        // It would have been recovered, but the stream is contaminated.
+
+// More of a material than a stream can take.
+pub data Contamination {
+  stream: Text,
+  material: Text,
+  grams: Grams,
+  stream_grams: Grams,
+  limit_percent: Share,
+}
+
+pub data Outcome {
+  trace: Trace,
+  contaminations: List<Contamination>,
+  // One for each part.
+  fates: List<Fate>,
+  recovered: Grams,
+  discarded: Grams,
+  grade: Grade,
+}
+
+pub fn evaluate(rules: Rules, district: District, package: Package) -> Outcome {
+  trace = journey.follow(rules, district, package)
+  contaminations = find_contaminations(rules, package.parts, trace.journeys)
+  fates = List.filled_by(
+    package.parts.size,
+    position => fate_of(
+      rules,
+      district,
+      contaminations,
+      package.parts[position],
+      trace.journeys[position],
+    ),
+  )
+
+  var recovered: Grams = 0, discarded: Grams = 0
+  for position, part in package.parts {
+    if fates[position] is :recovered(_) { recovered += part.grams } else { discarded += part.grams }
+  }
+
+  grade = grade_of(rules.tables.grades, recovered, package.grams)
+  Outcome { trace, contaminations, fates, recovered, discarded, grade }
+}
+
+fn find_contaminations(rules: Rules, parts: [Part], journeys: [Journey]) -> List<Contamination> {
+  var found = List<Contamination>()
+  for name, stream in rules.tables.streams {
+    found.append(judge(name, stream, load_of(name, parts, journeys)))
+  }
+
+  found
+}
+
+// The parts that end in a stream.
+fn load_of(stream: Str, parts: [Part], journeys: [Journey]) -> List<Part> {
+  var load = List<Part>()
+  for position, part in parts {
+    if journeys[position].ends_in(stream) { load.push(part) }
+  }
+
+  load
+}
+
+fn judge(name: Str, stream: Stream, load: [Part]) -> List<Contamination> {
+  var found = List<Contamination>()
+  stream_grams = load.sum(part => part.grams)
+  for material in Set.of(load.map(part => part.material)) {
+    if stream.recovers.has(material) { continue }
+    grams = load.sum(part => if part.material == material { Grams(part.grams) } else { 0 })
+    limit_percent = stream.tolerates.get(material) else 0
+    if compare_share(grams, stream_grams, limit_percent) > 0 {
+      found.push(Contamination { stream: name, material, grams, stream_grams, limit_percent })
+    }
+  }
+
+  found
+}
+
+fn fate_of(
+  rules: Rules,
+  district: District,
+  contaminations: [Contamination],
+  part: Part,
+  trip: Journey,
+) -> Fate {
+  match trip.place {
+    :uncollected => :left_behind
+    :dissolved => :dissolved(trip.last_stop(rules))
+    :sent(:discard) => :rejected(trip.last_stop(rules))
+    :sent(:stage(_)) => panic("a stage only leads to later ones, so every journey ends")
+    :sent(:stream(stream)) => {
+      if not rules.tables.streams[stream].recovers.has(part.material) {
+        return :wrong_stream(stream)
+      }
+
+      if not district.collects(part.material) { return :not_collected(stream) }
+      if contaminations.any(found => found.stream == stream) { return :spoiled(stream) }
+      :recovered(stream)
+    }
+  }
+}
+
+fn grade_of(scale: [Grade], recovered: Grams, total: Grams) -> Grade {
+  scale.first_where(grade => compare_share(recovered, total, grade.from_percent) >= 0)
+    else panic("the last grade starts from 0")
+}
+
+// Positive if `part` is more than that share of `whole`, and negative if it's less. Nothing is
+// rounded.
+fn compare_share(part: Grams, whole: Grams, share: Share) -> i128 {
+  i128(part.units) * 10_000 - i128(whole.units) * i128(share.units)
+}

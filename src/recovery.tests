@@ -1,0 +1,86 @@
+import ./design { Attachment, Design }
+import ./samples { part }
+
+fn outcome(district: Str, design: Design) -> Outcome {
+  evaluate(samples.example_rules(), samples.district(district), samples.checked(design))
+}
+
+// The first part, with each of the others bonded to it.
+fn bonded(parts: [Part]) -> Design {
+  attachments =
+    parts[1..].map(other => Attachment { part: other.name, to: parts[0].name, method: "bond" })
+  Design { name: "tray", parts, attachments }
+}
+
+test "a paper label that stays on spoils the PET" {
+  bottle = outcome("Ñuñoa", samples.bottle())
+  expect bottle.fates == [
+    :spoiled("PET flake"),
+    :recovered("polyolefin flake"),
+    :wrong_stream("PET flake"),
+    :wrong_stream("PET flake"),
+  ]
+  expect bottle.contaminations == [
+    Contamination {
+      stream: "PET flake",
+      material: "paper",
+      grams: 1.1,
+      stream_grams: 29.2,
+      limit_percent: 0,
+    },
+  ]
+  expect bottle.recovered == 2.2 and bottle.discarded == 29.2 and bottle.grade.name == "F"
+}
+
+test "a cap isn't recovered where its material isn't collected, even in the right stream" {
+  design = samples.bottle_with([("glue", "wash-off glue")])
+  expect outcome("Ñuñoa", design).grade.name == "A"
+  bottle = outcome("Valdivia", design)
+  expect bottle.fates == [
+    :recovered("PET flake"),
+    :not_collected("polyolefin flake"),
+    :rejected("PET wash"),
+    :dissolved("PET wash"),
+  ]
+  expect bottle.recovered == 28 and bottle.discarded == 3.4 and bottle.grade.name == "B"
+}
+
+test "nothing is recovered of a package that isn't collected" {
+  bottle = outcome("Putre", samples.bottle())
+  expect bottle.fates.all(fate => fate == :left_behind)
+  expect bottle.recovered == 0 and bottle.discarded == 31.4 and bottle.grade.name == "F"
+}
+
+test "a stream takes a contaminant up to its limit, and not a milligram more" {
+  tray = part("tray", "PET", 97)
+  expect outcome("Valdivia", bonded([tray, part("film", "PP", 3)])).recovered == 97
+  expect outcome("Valdivia", bonded([tray, part("film", "PP", 3.001)])).recovered == 0
+}
+
+test "parts of one material share its limit" {
+  tray = part("tray", "PET", 96)
+  film = part("film", "PP", 2)
+  expect outcome("Valdivia", bonded([tray, film, part("tab", "PP", 2)])).recovered == 0
+  expect outcome("Valdivia", bonded([tray, film, part("tab", "HDPE", 2)])).recovered == 96
+}
+
+test "a grade isn't reached by rounding" {
+  scale = samples.example_rules().tables.grades
+  expect grade_of(scale, 950, 1000).name == "A"
+  expect grade_of(scale, 949.999, 1000).name == "B"
+}
+
+test "the heaviest package that can be described is graded" {
+  design = bonded([part("tank", "PET", 9_223_372_036_854_775.806), part("tab", "PP", 0.001)])
+  expect outcome("Ñuñoa", design).discarded == 0.001
+}
+
+test "a service can discard what it collects" {
+  district = District {
+    name: "Colchane",
+    services: [rules.Service { name: "truck", collects: ["PET"], to: :discard }],
+  }
+
+  tray = samples.checked(bonded([part("tray", "PET", 9)]))
+  expect evaluate(samples.example_rules(), district, tray).fates == [:rejected("truck")]
+}
