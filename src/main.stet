@@ -1,19 +1,56 @@
+// The command that drives the library.
 import cli
 import io
+import json
 import system
+import ./design { Design }
+import ./input { Invalid }
+import ./recyclability
+import ./report
 import ./rules { Rules }
 
-// Checks the association's rules.
-data Options { rules: cli.File }
+// Grades a package's recyclability in each district.
+data Options {
+  rules: cli.File,   // the association's tables
+  design: cli.File,  // the member's package
+  as_json: Bool,     // print JSON, with each part's route
+}
 
-Options is cli.Cli { rules as "RULES" }
+Options is cli.Cli { rules as "RULES", design as "DESIGN", as_json as "--json" }
+
+data Failure { exit_code: u8, message: Text }
+
+const invalid_input = 1
+const wrong_usage = 2
+const output_lost = 3
 
 fn main() -> u8 {
   options = cli.read<Options>("recyclability") catch e { return cli.report(e) }
-  source = io.read(options.rules.path()) catch e { return io.report(2, "recyclability: {e}") }
-  _ = Rules.read(source) catch e {
-    return io.report(1, "recyclability: {system.unquoted_line("{e}")}")
+  run(options) catch failure {
+    return io.report(failure.exit_code, "recyclability: {system.unquoted_line(failure.message)}")
   }
 
   0
+}
+
+fn run(options: Options) fails Failure {
+  rules = read_with(options.rules, source => Rules.read(source))
+  assessment = read_with(options.design, source => recyclability.assess(rules, Design.read(source)))
+  output = if options.as_json {
+    json.pretty(json.encode(assessment)) + "\n"
+  } else {
+    report.text(assessment)
+  }
+
+  io.with_stdout(print => print(output)) catch e {
+    fail Failure { exit_code: output_lost, message: "the output is incomplete: {e}" }
+  }
+}
+
+// Passes a file's contents to `parse`, and names the file if they're refused.
+fn read_with<T: Owned>(file: cli.File, parse: fn([u8]) -> T fails Invalid) -> T fails Failure {
+  source = io.read(file.path()) catch e { fail Failure { exit_code: wrong_usage, message: "{e}" } }
+  parse(source) catch e {
+    fail Failure { exit_code: invalid_input, message: "{file.path()}: {e}" }
+  }
 }

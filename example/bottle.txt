@@ -1,0 +1,23 @@
+Water bottle, 1.5 L: 31.4 g
+
+Ñuñoa: grade F, 2.2 g recovered (7.00%), 29.2 g discarded
+  bottle  PET        28 g  lost: PET flake is spoiled
+  cap     PP        2.2 g  recovered in polyolefin flake
+  label   paper     1.1 g  lost: ends up in PET flake, which doesn't recover it
+  glue    hot melt  0.1 g  lost: ends up in PET flake, which doesn't recover it
+  Contamination:
+    PET flake gets 1.1 g of paper in 29.2 g, and tolerates none
+
+Valdivia: grade F, 0 g recovered (0.00%), 31.4 g discarded
+  bottle  PET        28 g  lost: PET flake is spoiled
+  cap     PP        2.2 g  lost: reaches polyolefin flake, but isn't collected in this district
+  label   paper     1.1 g  lost: ends up in PET flake, which doesn't recover it
+  glue    hot melt  0.1 g  lost: ends up in PET flake, which doesn't recover it
+  Contamination:
+    PET flake gets 1.1 g of paper in 29.2 g, and tolerates none
+
+Putre: grade F, 0 g recovered (0.00%), 31.4 g discarded
+  bottle  PET        28 g  lost: no service takes it
+  cap     PP        2.2 g  lost: no service takes it
+  label   paper     1.1 g  lost: no service takes it
+  glue    hot melt  0.1 g  lost: no service takes it

@@ -1,0 +1,63 @@
+// The library's entry point. It uses no files or other ports.
+import json { Json }
+import ./design { Design, Package }
+import ./input { Grams, Invalid }
+import ./recovery { Contamination, Fate, Outcome }
+import ./rules { District, Rules }
+
+pub data Assessment { package: Text, grams: Grams, districts: List<DistrictResult> }
+
+pub data DistrictResult {
+  district: Text,
+  grade: Text,
+  recovered_grams: Grams,
+  discarded_grams: Grams,
+  parts: List<PartResult>,
+  contaminations: List<Contamination>,
+}
+
+pub data PartResult {
+  name: Text,
+  material: Text,
+  grams: Grams,
+  service: Text?,
+  stages: List<Text>,
+  fate: Fate,
+}
+
+pub Assessment is Json
+
+// Grades a design in every district, in the order that the rules list them.
+pub fn assess(rules: Rules, design: Design) -> Assessment fails Invalid {
+  package = Package.new(rules, design)
+  districts = rules.tables.districts.map(district => assess_in(rules, district, package))
+  Assessment { package: design.name, grams: package.grams, districts }
+}
+
+fn assess_in(rules: Rules, district: District, package: Package) -> DistrictResult {
+  outcome = recovery.evaluate(rules, district, package)
+  DistrictResult {
+    district: district.name,
+    grade: outcome.grade.name,
+    recovered_grams: outcome.recovered,
+    discarded_grams: outcome.discarded,
+    parts: List.filled_by(
+      package.parts.size,
+      position => part_result(rules, package, outcome, position),
+    ),
+    contaminations: outcome.contaminations,
+  }
+}
+
+fn part_result(rules: Rules, package: Package, outcome: Outcome, position: Size) -> PartResult {
+  part = package.parts[position]
+  journey = outcome.trace.journeys[position]
+  PartResult {
+    name: part.name,
+    material: part.material,
+    grams: part.grams,
+    service: journey.service,
+    stages: journey.stages.map(index => Text(rules.tables.stages[index].name)),
+    fate: outcome.fates[position],
+  }
+}

@@ -1,0 +1,70 @@
+// Words an assessment for a person to read.
+import printf
+import unicode
+import ./input { Grams, Percent }
+import ./recovery { Contamination, Fate }
+import ./recyclability { Assessment, DistrictResult }
+
+pub fn text(assessment: Assessment) -> Text {
+  var lines: List<Text> = ["{assessment.package}: {weight(assessment.grams)}"]
+  for district in assessment.districts {
+    lines.push("")
+    lines.append(district_lines(assessment, district))
+  }
+
+  // Names come from other people's files, and mustn't be able to forge a line or drive a terminal.
+  lines.map(line => printf.replace_control_chars(line) + "\n").join("")
+}
+
+fn district_lines(assessment: Assessment, result: DistrictResult) -> List<Text> {
+  recovered =
+    "{weight(result.recovered_grams)} recovered ({share(result.recovered_grams, assessment.grams)})"
+  var lines: List<Text> = [
+    "{result.district}: grade {result.grade}, {recovered}, {weight(result.discarded_grams)} discarded",
+  ]
+
+  rows: List<List<Text>> =
+    result.parts.map(part => [part.name, part.material, weight(part.grams), fate_text(part.fate)])
+  lines.append(
+    indented(unicode.format_table(rows, [:left, :left, :right]).lines().map(line => Text(line)))
+  )
+  lines.append(section("Contamination", result.contaminations.map(contamination_text)))
+  lines
+}
+
+fn fate_text(fate: Fate) -> Text {
+  match fate {
+    :recovered(stream) => "recovered in {stream}"
+    :left_behind => "lost: no service takes it"
+    :dissolved(stage) => "lost: dissolves at {stage}"
+    :rejected(stage) => "lost: discarded at {stage}"
+    :wrong_stream(stream) => "lost: ends up in {stream}, which doesn't recover it"
+    :not_collected(stream) => "lost: reaches {stream}, but isn't collected in this district"
+    :spoiled(stream) => "lost: {stream} is spoiled"
+  }
+}
+
+fn contamination_text(found: Contamination) -> Text {
+  limit = if found.limit_percent == 0 {
+    "none"
+  } else {
+    "up to {found.limit_percent.text().without_trailing_zeros()}%"
+  }
+
+  "{found.stream} gets {weight(found.grams)} of {found.material} in {weight(found.stream_grams)}, and tolerates {limit}"
+}
+
+fn section(title: Str, items: [Text]) -> List<Text> {
+  if items.is_empty() { return [] }
+  indented(["{title}:"] + indented(items))
+}
+
+fn indented(lines: [Text]) -> List<Text> { lines.map(line => "  {line}") }
+
+fn weight(grams: Grams) -> Text { "{grams.text().without_trailing_zeros()} g" }
+
+// This rounds down, so that it never shows a threshold that the package has missed.
+fn share(part: Grams, whole: Grams) -> Text {
+  hundredths = part.units.mul_div(10_000, whole.units, :down) else panic("a share is at most 100%")
+  "{Percent.units(hundredths)}%"
+}
