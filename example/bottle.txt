@@ -7,6 +7,11 @@ Water bottle, 1.5 L: 31.4 g
   glue    hot melt  0.1 g  lost: ends up in PET flake, which doesn't recover it
   Contamination:
     PET flake gets 1.1 g of paper in 29.2 g, and tolerates none
+  Responsible:
+    label contaminates PET flake, losing 28 g (bottle)
+    glue keeps a contaminant attached in PET flake, losing 28 g (bottle)
+    label isn't recovered, losing 1.1 g
+    glue isn't recovered, losing 0.1 g
 
 Valdivia: grade F, 0 g recovered (0.00%), 31.4 g discarded
   bottle  PET        28 g  lost: PET flake is spoiled
@@ -15,9 +20,17 @@ Valdivia: grade F, 0 g recovered (0.00%), 31.4 g discarded
   glue    hot melt  0.1 g  lost: ends up in PET flake, which doesn't recover it
   Contamination:
     PET flake gets 1.1 g of paper in 29.2 g, and tolerates none
+  Responsible:
+    label contaminates PET flake, losing 28 g (bottle)
+    glue keeps a contaminant attached in PET flake, losing 28 g (bottle)
+    cap isn't recovered, losing 2.2 g
+    label isn't recovered, losing 1.1 g
+    glue isn't recovered, losing 0.1 g
 
 Putre: grade F, 0 g recovered (0.00%), 31.4 g discarded
   bottle  PET        28 g  lost: no service takes it
   cap     PP        2.2 g  lost: no service takes it
   label   paper     1.1 g  lost: no service takes it
   glue    hot melt  0.1 g  lost: no service takes it
+  Responsible:
+    bottle isn't recovered, losing 31.4 g (bottle, cap, label, glue)

@@ -1,6 +1,7 @@
 // The library's entry point. It uses no files or other ports.
 import json { Json }
-import ./design { Design, Package }
+import ./blame { Culprit, Fault }
+import ./design { Design, Package, Part }
 import ./input { Grams, Invalid }
 import ./recovery { Contamination, Fate, Outcome }
 import ./rules { District, Rules }
@@ -14,6 +15,8 @@ pub data DistrictResult {
   discarded_grams: Grams,
   parts: List<PartResult>,
   contaminations: List<Contamination>,
+  // The costliest comes first.
+  responsible: List<Responsibility>,
 }
 
 pub data PartResult {
@@ -24,6 +27,9 @@ pub data PartResult {
   stages: List<Text>,
   fate: Fate,
 }
+
+// Several parts can be responsible for the same loss, so these weights may overlap.
+pub data Responsibility { part: Text, fault: Fault, lost_parts: List<Text>, lost_grams: Grams }
 
 pub Assessment is Json
 
@@ -46,6 +52,7 @@ fn assess_in(rules: Rules, district: District, package: Package) -> DistrictResu
       position => part_result(rules, package, outcome, position),
     ),
     contaminations: outcome.contaminations,
+    responsible: responsibilities(rules, district, package, outcome),
   }
 }
 
@@ -60,4 +67,27 @@ fn part_result(rules: Rules, package: Package, outcome: Outcome, position: Size)
     stages: journey.stages.map(index => Text(rules.tables.stages[index].name)),
     fate: outcome.fates[position],
   }
+}
+
+fn responsibilities(
+  rules: Rules,
+  district: District,
+  package: Package,
+  outcome: Outcome,
+) -> List<Responsibility> {
+  var losses = Map<Culprit, List<Part>>()
+  for position, part in package.parts {
+    for culprit in blame.culprits(rules, district, package, outcome, position) {
+      losses.get_or_insert(culprit, []).push(part)
+    }
+  }
+
+  found = losses.map((culprit, lost) => Responsibility {
+    part: package.parts[culprit.part].name,
+    fault: culprit.fault,
+    lost_parts: lost.map(part => Text(part.name)),
+    lost_grams: lost.sum(part => part.grams),
+  })
+
+  found.sorted_by(responsibility => -responsibility.lost_grams)
 }

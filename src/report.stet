@@ -3,7 +3,7 @@ import printf
 import unicode
 import ./input { Grams, Percent }
 import ./recovery { Contamination, Fate }
-import ./recyclability { Assessment, DistrictResult }
+import ./recyclability { Assessment, DistrictResult, Responsibility }
 
 pub fn text(assessment: Assessment) -> Text {
   var lines: List<Text> = ["{assessment.package}: {weight(assessment.grams)}"]
@@ -29,6 +29,7 @@ fn district_lines(assessment: Assessment, result: DistrictResult) -> List<Text> 
     indented(unicode.format_table(rows, [:left, :left, :right]).lines().map(line => Text(line)))
   )
   lines.append(section("Contamination", result.contaminations.map(contamination_text)))
+  lines.append(section("Responsible", result.responsible.map(responsibility_text)))
   lines
 }
 
@@ -52,6 +53,18 @@ fn contamination_text(found: Contamination) -> Text {
   }
 
   "{found.stream} gets {weight(found.grams)} of {found.material} in {weight(found.stream_grams)}, and tolerates {limit}"
+}
+
+fn responsibility_text(found: Responsibility) -> Text {
+  fault = match found.fault {
+    :contaminates(stream) => "contaminates {stream}"
+    :holds_contaminant(stream) => "keeps a contaminant attached in {stream}"
+    :diverts(stage) => "sends its piece the wrong way at {stage}"
+    :unrecovered => "isn't recovered"
+  }
+
+  victims = if found.lost_parts == [found.part] { "" } else { " ({found.lost_parts.join(", ")})" }
+  "{found.part} {fault}, losing {weight(found.lost_grams)}{victims}"
 }
 
 fn section(title: Str, items: [Text]) -> List<Text> {

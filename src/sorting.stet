@@ -3,6 +3,7 @@
 import big
 import ./design { Part }
 import ./input { Density, Grams }
+import ./positions { positions_where }
 import ./rules { Destination, Rules, Stage, Test }
 
 pub fn destination(rules: Rules, stage: Stage, piece: [Part]) -> Destination {
@@ -19,6 +20,22 @@ pub fn passes(rules: Rules, test: Test, piece: [Part]) -> Bool {
     :floats_in(density) => floats(rules, piece, density)
     :smaller_than(hole) => piece.all(part => part.size_mm < hole)
   }
+}
+
+// Returns the positions in `piece` of the parts that a test's answer comes from.
+pub fn deciding_parts(rules: Rules, test: Test, piece: [Part]) -> List<Size> {
+  match test {
+    :made_of(_) => parts_made_of(piece, main_material(piece))
+    :looks_like(_) => parts_made_of(piece, visible_material(piece))
+    :contains(_) | :floats_in(_) | :smaller_than(_) => {
+      answer = passes(rules, test, piece)
+      positions_where(piece.size, position => passes(rules, test, [piece[position]]) == answer)
+    }
+  }
+}
+
+fn parts_made_of(piece: [Part], material: Str) -> List<Size> {
+  positions_where(piece.size, position => piece[position].material == material)
 }
 
 // Ties go by name, so that the order in which a member lists the parts can't change a grade.

@@ -1,0 +1,132 @@
+// Finds the parts that are responsible for each loss.
+import ./design { Package, Part }
+import ./journey
+import ./positions { positions_where }
+import ./recovery { Outcome }
+import ./rules { Destination, District, Rules }
+import ./sorting
+
+pub type Fault =
+  | contaminates(Text)       // This stream can't take so much of its material.
+  | holds_contaminant(Text)  // It ties a contaminant to a part that this stream would recover.
+  | diverts(Text)            // It makes this stage send a recoverable piece the wrong way.
+  | unrecovered              // It isn't recovered, and no other part is to blame for that.
+
+pub data Culprit { part: Size, fault: Fault }
+
+// One package's outcome in one district.
+type Inquiry {
+  rules: read Rules,
+  district: read District,
+  package: read Package,
+  outcome: read Outcome,
+}
+
+// Returns the parts that are responsible for the loss of the part at `position`.
+pub fn culprits(
+  rules: Rules,
+  district: District,
+  package: Package,
+  outcome: Outcome,
+  position: Size,
+) -> List<Culprit> {
+  inquiry = Inquiry { rules, district, package, outcome }
+  match outcome.fates[position] {
+    :recovered(_) => []
+    :spoiled(stream) => inquiry.spoilers(stream)
+    // A piece that's thrown away whole is lost for whatever reason its body is.
+    :left_behind | :rejected(_) => inquiry.diverters_or_itself(inquiry.body_of(position))
+    :dissolved(_) | :wrong_stream(_) | :not_collected(_) => inquiry.diverters_or_itself(position)
+  }
+}
+
+fn Inquiry.spoilers(self, stream: Str) -> List<Culprit> {
+  contaminants = positions_where(@package.parts.size, position => @contaminates(position, stream))
+  holders = @holders(contaminants, stream).filter(position => not @contaminates(position, stream))
+  contaminants.map(part => Culprit { part, fault: :contaminates(stream) })
+    + holders.map(part => Culprit { part, fault: :holds_contaminant(stream) })
+}
+
+fn Inquiry.contaminates(self, position: Size, stream: Str) -> Bool {
+  material = @package.parts[position].material
+  @outcome.trace.journeys[position].ends_in(stream)
+    and @outcome.contaminations.any(found => found.stream == stream and found.material == material)
+}
+
+// The unwanted parts, such as glue, through which a contaminant is still attached to a wanted one.
+fn Inquiry.holders(self, contaminants: [Size], stream: Str) -> List<Size> {
+  recovers = @rules.tables.streams[stream].recovers
+  is_wanted = @package.parts.map(part => recovers.has(part.material))
+  links = @outcome.trace.intact
+  clumps = journey.group(
+    @package.parts.size,
+    links.filter(link => not is_wanted[link.from] and not is_wanted[link.to]),
+  )
+  tainted = Set.of(contaminants.map(position => clumps[position]))
+  touching = Set.of(
+    links
+      .filter(link => is_wanted[link.from] != is_wanted[link.to])
+      .map(link => if is_wanted[link.from] { link.to } else { link.from })
+  )
+  positions_where(
+    @package.parts.size,
+    position => touching.has(position) and tainted.has(clumps[position]),
+  )
+}
+
+// The heaviest part of the main material, in the piece that a part ended in.
+fn Inquiry.body_of(self, position: Size) -> Size {
+  piece = @piece_of(position, journey.group(@package.parts.size, @outcome.trace.intact))
+  material = sorting.main_material(@parts_at(piece))
+  piece
+      .filter(member => @package.parts[member].material == material)
+      .min_by(member => (-@package.parts[member].grams, @package.parts[member].name[..]))
+    else panic("some part is made of the main material")
+}
+
+fn Inquiry.diverters_or_itself(self, position: Size) -> List<Culprit> {
+  diverters = @diverters(position)
+  if diverters.is_empty() { [Culprit { part: position, fault: :unrecovered }] } else { diverters }
+}
+
+// Finds the last stage from which a part could have been recovered on its own, and the other parts
+// that tipped the test there.
+fn Inquiry.diverters(self, position: Size) -> List<Culprit> {
+  part = @package.parts[position]
+  stages = @rules.tables.stages
+  index = @outcome.trace.journeys[position].stages.last_where(
+    index => @is_recoverable_alone(part, index)
+  ) else return []
+  members = @piece_of(position, @outcome.trace.sorted_pieces[index])
+  piece = @parts_at(members)
+
+  // A label that's carried off by its bottle is the misfit, and the bottle isn't at fault.
+  if sorting.main_material(piece) != part.material { return [] }
+
+  fork = stages[index].routes.first_where(
+    route => sorting.passes(@rules, route.when, piece) != sorting.passes(@rules, route.when, [part])
+  ) else panic("the piece went another way than the part would have")
+  sorting.deciding_parts(@rules, fork.when, piece)
+    .map(member => Culprit { part: members[member], fault: :diverts(stages[index].name) })
+}
+
+fn Inquiry.is_recoverable_alone(self, part: Part, first_stage: Size) -> Bool {
+  var next: Destination = :stage(@rules.tables.stages[first_stage].name)
+  for stage in @rules.tables.stages[first_stage..] {
+    if next != :stage(stage.name) { continue }
+    if stage.dissolves.has(part.material) { return false }
+    next = sorting.destination(@rules, stage, [part])
+  }
+
+  next is :stream(stream)
+    and @rules.tables.streams[stream].recovers.has(part.material)
+    and @district.collects(part.material)
+}
+
+fn Inquiry.piece_of(self, position: Size, grouping: journey.Grouping) -> List<Size> {
+  positions_where(@package.parts.size, other => grouping[other] == grouping[position])
+}
+
+fn Inquiry.parts_at(self, positions: [Size]) -> List<Part> {
+  positions.map(position => @package.parts[position])
+}

@@ -1,0 +1,9 @@
+// Returns the positions below `count` that pass a test, in order.
+pub fn positions_where(count: Size, is_wanted: fn(Size) -> Bool) -> List<Size> {
+  var positions = List<Size>()
+  for position in 0..count {
+    if is_wanted(position) { positions.push(position) }
+  }
+
+  positions
+}
