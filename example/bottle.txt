@@ -34,3 +34,8 @@ Putre: grade F, 0 g recovered (0.00%), 31.4 g discarded
   glue    hot melt  0.1 g  lost: no service takes it
   Responsible:
     bottle isn't recovered, losing 31.4 g (bottle, cap, label, glue)
+
+Single substitutions that raise a grade:
+  Use wash-off glue for glue, instead of hot melt:
+    raises Ñuñoa from F to A (96.17%)
+    raises Valdivia from F to B (89.17%)

@@ -50,6 +50,17 @@ pub fn Package.new(rules: Rules, design: Design) -> Package fails Invalid {
   Package { parts: design.parts, links, grams: total_weight(design.parts) }
 }
 
+// The new part keeps the old one's weight and shape.
+pub fn Package.with_material(take self, position: Size, material: Str) -> Package {
+  @parts[position].material = material
+  self
+}
+
+pub fn Package.with_method(take self, position: Size, method: Str) -> Package {
+  @links[position].method = method
+  self
+}
+
 fn check_part(rules: Rules, parts: [Part], part: Part) {
   place = named("part", part.name)
   if not rules.tables.roles.has(part.role) { fail input.unknown(place, "role", part.role) }

@@ -5,8 +5,14 @@ import ./design { Design, Package, Part }
 import ./input { Grams, Invalid }
 import ./recovery { Contamination, Fate, Outcome }
 import ./rules { District, Rules }
+import ./substitution { Substitution }
 
-pub data Assessment { package: Text, grams: Grams, districts: List<DistrictResult> }
+pub data Assessment {
+  package: Text,
+  grams: Grams,
+  districts: List<DistrictResult>,
+  substitutions: List<Substitution>,
+}
 
 pub data DistrictResult {
   district: Text,
@@ -36,12 +42,25 @@ pub Assessment is Json
 // Grades a design in every district, in the order that the rules list them.
 pub fn assess(rules: Rules, design: Design) -> Assessment fails Invalid {
   package = Package.new(rules, design)
-  districts = rules.tables.districts.map(district => assess_in(rules, district, package))
-  Assessment { package: design.name, grams: package.grams, districts }
+  districts = rules.tables.districts
+  outcomes = districts.map(district => recovery.evaluate(rules, district, package))
+  Assessment {
+    package: design.name,
+    grams: package.grams,
+    districts: List.filled_by(
+      districts.size,
+      index => district_result(rules, districts[index], package, outcomes[index]),
+    ),
+    substitutions: substitution.find(rules, package, outcomes),
+  }
 }
 
-fn assess_in(rules: Rules, district: District, package: Package) -> DistrictResult {
-  outcome = recovery.evaluate(rules, district, package)
+fn district_result(
+  rules: Rules,
+  district: District,
+  package: Package,
+  outcome: Outcome,
+) -> DistrictResult {
   DistrictResult {
     district: district.name,
     grade: outcome.grade.name,

@@ -4,6 +4,7 @@ import unicode
 import ./input { Grams, Percent }
 import ./recovery { Contamination, Fate }
 import ./recyclability { Assessment, DistrictResult, Responsibility }
+import ./substitution { Change, GradeChange }
 
 pub fn text(assessment: Assessment) -> Text {
   var lines: List<Text> = ["{assessment.package}: {weight(assessment.grams)}"]
@@ -11,6 +12,9 @@ pub fn text(assessment: Assessment) -> Text {
     lines.push("")
     lines.append(district_lines(assessment, district))
   }
+
+  lines.push("")
+  lines.append(substitution_lines(assessment))
 
   // Names come from other people's files, and mustn't be able to forge a line or drive a terminal.
   lines.map(line => printf.replace_control_chars(line) + "\n").join("")
@@ -65,6 +69,30 @@ fn responsibility_text(found: Responsibility) -> Text {
 
   victims = if found.lost_parts == [found.part] { "" } else { " ({found.lost_parts.join(", ")})" }
   "{found.part} {fault}, losing {weight(found.lost_grams)}{victims}"
+}
+
+fn substitution_lines(assessment: Assessment) -> List<Text> {
+  if assessment.substitutions.is_empty() { return ["No single substitution raises a grade."] }
+  var lines: List<Text> = ["Single substitutions that raise a grade:"]
+  for found in assessment.substitutions {
+    effects = found.raises.map(moved => "raises {grade_change_text(moved, assessment.grams)}")
+      + found.lowers.map(moved => "but lowers {grade_change_text(moved, assessment.grams)}")
+    lines.append(section(change_text(found.change), effects))
+  }
+
+  lines
+}
+
+fn change_text(change: Change) -> Text {
+  match change {
+    :material(swap) => "Use {swap.material} for {swap.part}, instead of {swap.instead_of}"
+    :method(swap) =>
+      "Attach {swap.part} to {swap.to} by {swap.method}, instead of {swap.instead_of}"
+  }
+}
+
+fn grade_change_text(moved: GradeChange, total: Grams) -> Text {
+  "{moved.district} from {moved.from} to {moved.to} ({share(moved.recovered_grams, total)})"
 }
 
 fn section(title: Str, items: [Text]) -> List<Text> {

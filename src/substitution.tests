@@ -1,0 +1,56 @@
+import ./design { Design }
+import ./recyclability
+import ./samples
+
+fn suggested(design: Design, rules_json: Str = samples.rules_json) -> List<Substitution> {
+  recyclability.assess(Rules.read(rules_json), design).substitutions
+}
+
+test "glue that washes off frees the label" {
+  expect suggested(samples.bottle())[0] == Substitution {
+    change: :material(MaterialChange {
+      part: "glue",
+      instead_of: "hot melt",
+      material: "wash-off glue",
+    }),
+    raises: [
+      GradeChange { district: "Ñuñoa", from: "F", to: "A", recovered_grams: 30.2 },
+      GradeChange { district: "Valdivia", from: "F", to: "B", recovered_grams: 28 },
+    ],
+    lowers: [],
+  }
+}
+
+test "a perforated sleeve comes off before the optical sorter" {
+  perforated = MethodChange {
+    part: "sleeve",
+    to: "bottle",
+    instead_of: "shrink fit",
+    method: "perforated shrink fit",
+  }
+
+  expect suggested(samples.sleeved_bottle()).map(found => found.change).has(:method(perforated))
+}
+
+test "a substitution that helps in one district says where it does harm" {
+  jar = Design { name: "jar", parts: [samples.part("jar", "glass", 200)] }
+  [to_pet] = suggested(jar) else panic("only PET helps")
+  expect to_pet.raises.map(moved => moved.district) == ["Valdivia"]
+  expect to_pet.lowers
+    == [GradeChange { district: "Putre", from: "A", to: "F", recovered_grams: 0 }]
+}
+
+test "recovering more isn't enough, if the grade stays the same" {
+  // A PP label would float off and be recovered, but the bottle is already an A.
+  expect suggested(samples.bottle_with([("glue", "wash-off glue")])) == []
+}
+
+test "two changes are never combined" {
+  design = samples.bottle_with([("cap", "aluminium"), ("label", "PVC"), ("glue", "wash-off glue")])
+  expect suggested(design).all(found => found.change is :material(swap) and swap.part == "bottle")
+}
+
+test "a material that's offered twice is suggested once" {
+  twice = samples.edited(samples.rules_json, `"glue": [`, `"glue": ["wash-off glue", `)
+  expect suggested(samples.bottle(), twice) == suggested(samples.bottle())
+}
