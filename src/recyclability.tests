@@ -1,0 +1,148 @@
+import ./design { Attachment }
+import ./model
+import ./substitution { Change, GradeChange, MaterialChange, MethodChange }
+import ./worlds
+
+// Each test tries this many worlds for every seed that it's given.
+const worlds_per_seed = 20
+
+fn for_worlds(seed: u16, check: fn(Rules, Design)) {
+  for number in 0..worlds_per_seed {
+    (rules, design) = worlds.world(u32(Int(seed) * worlds_per_seed + number))
+    check(rules, design)
+  }
+}
+
+test "every route, fate, weight and grade matches the model's" (seed: u16) {
+  for_worlds(seed, (rules, design) => {
+    assessment = assess(rules, design)
+    expect assessment.districts.size == rules.tables.districts.size
+    for index, result in assessment.districts {
+      expect model.expected(rules.tables, rules.tables.districts[index], design) == model.Expected {
+        fates: result.parts.map(part => part.fate),
+        stages: result.parts.map(part => part.stages),
+        recovered: result.recovered_grams.units,
+        grade: result.grade,
+      }
+
+      expect result.recovered_grams + result.discarded_grams == design.parts.sum(part => part.grams)
+    }
+  })
+}
+
+test "the substitutions are all those that raise a grade in the model, with the grades that they give" (
+  seed: u16,
+) {
+  for_worlds(seed, (rules, design) => {
+    helpful = redesigns(rules, design)
+      .map(((change, changed)) => regraded(rules, change, design, changed))
+      .filter(tried => not tried.raises.is_empty())
+    expect assess(rules, design).substitutions
+      == helpful.sorted_by(tried => (-tried.raises.size, tried.lowers.size))
+  })
+}
+
+// Every design that a member could get by making one of the changes on offer.
+fn redesigns(rules: Rules, design: Design) -> List<(Change, Design)> {
+  var found = List<(Change, Design)>()
+  for index, part in design.parts {
+    for material in rules.tables.roles[part.role] {
+      var changed = copy design
+      changed.parts[index].material = material
+      found.push(
+        (
+          :material(MaterialChange { part: part.name, instead_of: part.material, material }),
+          changed,
+        )
+      )
+    }
+  }
+
+  for index, joint in design.attachments {
+    for method in rules.tables.methods[joint.method] {
+      var changed = copy design
+      changed.attachments[index].method = method
+      found.push(
+        (
+          :method(MethodChange {
+            part: joint.part,
+            to: joint.to,
+            instead_of: joint.method,
+            method,
+          }),
+          changed,
+        )
+      )
+    }
+  }
+
+  found
+}
+
+fn regraded(rules: Rules, change: Change, design: Design, changed: Design) -> Substitution {
+  moves = rules.tables.districts.map(district => {
+    after = model.expected(rules.tables, district, changed)
+    from = model.expected(rules.tables, district, design).grade
+    GradeChange {
+      district: district.name,
+      from,
+      to: after.grade,
+      recovered_grams: Grams.units(after.recovered),
+    }
+  })
+
+  // The generated grades are A, B and F.
+  Substitution {
+    change,
+    raises: moves.filter(moved => moved.to < moved.from),
+    lowers: moves.filter(moved => moved.to > moved.from),
+  }
+}
+
+test "every loss has a part responsible for it, and nothing else does" (seed: u16) {
+  for_worlds(seed, (rules, design) => {
+    for result in assess(rules, design).districts {
+      for part in result.parts {
+        expect result.responsible.any(found => found.lost_parts.has(part.name))
+          == (part.fate is not :recovered(_))
+      }
+
+      for found in result.responsible {
+        expect found.lost_grams
+          == design.parts.filter(part => found.lost_parts.has(part.name)).sum(part => part.grams)
+      }
+    }
+  })
+}
+
+test "the order of the parts and attachments changes no fate and no blame" (seed: u16) {
+  for_worlds(seed, (rules, design) => {
+    attachments = design.attachments.reversed()
+      .map(joint => Attachment { ..joint, part: joint.to, to: joint.part })
+    mirrored = assess(rules, Design { ..design, parts: design.parts.reversed(), attachments })
+    for index, result in assess(rules, design).districts {
+      other = mirrored.districts[index]
+      expect other.parts == result.parts.reversed()
+      expect other.responsible.size == result.responsible.size
+      for found in other.responsible {
+        expect result.responsible.has(Responsibility {
+          ..found,
+          lost_parts: found.lost_parts.reversed(),
+        })
+      }
+    }
+  })
+}
+
+test "the generated worlds reach every fate and every fault" {
+  var seen = Set<Text>()
+  for seed in 0..1000 {
+    (rules, design) = worlds.world(u32(seed))
+    for result in assess(rules, design).districts {
+      seen.extend(result.parts.map(part => Text("{part.fate}".cut('(').0)))
+      seen.extend(result.responsible.map(found => Text("{found.fault}".cut('(').0)))
+    }
+  }
+
+  expect seen.size == 7 + 4
+}

@@ -1,0 +1,121 @@
+// Makes up small rules and designs from a seed. They use few values, so that ties are common.
+import random { Rng }
+import ./design { Area, Attachment, Design, Part, Weight }
+import ./input { Density, Length, Share }
+import ./rules { Destination, District, Grade, Route, Rules, Service, Stage, Stream, Tables, Test }
+
+const materials: List<Text> = ["PET", "PP", "PVC", "gum"]
+const methods: List<Text> = ["screw", "bond", "clip"]
+const streams: List<Text> = ["clear", "mixed"]
+const densities: List<Density> = [0.8, 1, 1.2, 1.5]
+const sizes: List<Length> = [10, 50, 90]
+const weights: List<Weight> = [0.001, 1, 1, 2, 8, 18]
+const areas: List<Area> = [0, 10, 20, 40]
+const limits: List<Share> = [0, 10, 50, 100]
+
+pub fn world(seed: u32) -> (Rules, Design) {
+  var rng = random.new(u64(seed))
+  rules = Rules.new(some_tables(edit rng)) catch e { panic("{e}") }
+  (rules, some_design(edit rng))
+}
+
+fn some_tables(edit rng: Rng) -> Tables {
+  stage_count = 1 + rng.below(4)
+  Tables {
+    materials: Map.of(materials, material => (material, one_of(edit rng, densities))),
+    roles: Map.of(["body", "trim"], role => (Text(role), some_of(edit rng, materials, 50))),
+    methods: Map.of(methods, method => (method, some_of(edit rng, methods, 50))),
+    stages: List.filled_by(stage_count, index => some_stage(edit rng, index, stage_count)),
+    streams: Map.of(streams, name => (name, some_stream(edit rng))),
+    districts: List.filled_by(2, index => some_district(edit rng, index, stage_count)),
+    grades: [
+      Grade { name: "A", from_percent: 90 },
+      Grade { name: "B", from_percent: 50 },
+      Grade { name: "F", from_percent: 0 },
+    ],
+  }
+}
+
+fn some_stage(edit rng: Rng, index: Int, stage_count: Int) -> Stage {
+  Stage {
+    name: "stage {index}",
+    breaks: some_of(edit rng, methods, 30),
+    dissolves: some_of(edit rng, materials, 8),
+    routes: List.filled_by(rng.below(3), _ => Route {
+      when: some_test(edit rng),
+      to: some_destination(edit rng, index + 1, stage_count),
+    }),
+    otherwise: some_destination(edit rng, index + 1, stage_count),
+  }
+}
+
+fn some_test(edit rng: Rng) -> Test {
+  match rng.below(5) {
+    0 => :made_of(some_of(edit rng, materials, 40))
+    1 => :looks_like(some_of(edit rng, materials, 40))
+    2 => :contains(some_of(edit rng, materials, 30))
+    3 => :floats_in(one_of(edit rng, densities))
+    else => :smaller_than(one_of(edit rng, sizes))
+  }
+}
+
+fn some_destination(edit rng: Rng, first_stage: Int, stage_count: Int) -> Destination {
+  if first_stage < stage_count and rng.below(4) > 0 {
+    return :stage("stage {first_stage + rng.below(stage_count - first_stage)}")
+  }
+
+  if rng.below(5) == 0 { :discard } else { :stream(one_of(edit rng, streams)) }
+}
+
+fn some_stream(edit rng: Rng) -> Stream {
+  recovers = some_of(edit rng, materials, 55)
+  tolerated = some_of(edit rng, materials, 60).filter(material => not recovers.has(material))
+  Stream {
+    recovers,
+    tolerates: Map.of(tolerated, material => (material, one_of(edit rng, limits))),
+  }
+}
+
+fn some_district(edit rng: Rng, index: Int, stage_count: Int) -> District {
+  services = List.filled_by(1 + rng.below(2), number => Service {
+    name: "service {number}",
+    collects: some_of(edit rng, materials, 65),
+    to: some_destination(edit rng, 0, stage_count),
+  })
+
+  District { name: "district {index}", services }
+}
+
+fn some_design(edit rng: Rng) -> Design {
+  count = 1 + rng.below(6)
+  parts = List.filled_by(count, index => Part {
+    name: "part {index}",
+    role: if rng.below(2) == 0 { "body" } else { "trim" },
+    material: one_of(edit rng, materials),
+    grams: one_of(edit rng, weights),
+    size_mm: one_of(edit rng, sizes),
+    surface_cm2: one_of(edit rng, areas),
+    covers: if index > 0 and rng.below(2) == 0 { "part {rng.below(index)}" } else { none },
+  })
+
+  var attachments = List<Attachment>()
+  for from in 0..count {
+    for to in 0..count {
+      if from != to and rng.below(count + 1) == 0 {
+        attachments.push(Attachment {
+          part: "part {from}",
+          to: "part {to}",
+          method: one_of(edit rng, methods),
+        })
+      }
+    }
+  }
+
+  Design { name: "package", parts, attachments }
+}
+
+fn one_of<T: Copy + Owned>(edit rng: Rng, choices: [T]) -> T { choices[rng.below(choices.size)] }
+
+fn some_of(edit rng: Rng, choices: [Text], percent: Int) -> List<Text> {
+  choices.filter(_ => rng.below(100) < percent)
+}
