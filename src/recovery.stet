@@ -34,6 +34,24 @@ pub data Outcome {
 }
 
 pub fn evaluate(rules: Rules, district: District, package: Package) -> Outcome {
+  claim result.fates.size == package.parts.size
+  claim result.recovered + result.discarded == package.grams
+  claim result.recovered
+    == range_list(0, package.parts.size)
+      .sum(position => if result.fates[position] is :recovered(_) {
+        Grams(package.parts[position].grams)
+      } else {
+        0
+      })
+
+  claim every position, part in package.parts {
+    if result.fates[position] is :recovered(_) {
+      district.services.any(service => service.collects.has(part.material))
+    }
+  }
+
+  claim is_earned(rules.tables.grades, result.grade.name, result.recovered, package.grams)
+
   trace = journey.follow(rules, district, package)
   contaminations = find_contaminations(rules, package.parts, trace.journeys)
   fates = List.filled_by(
@@ -49,6 +67,8 @@ pub fn evaluate(rules: Rules, district: District, package: Package) -> Outcome {
 
   var recovered: Grams = 0, discarded: Grams = 0
   for position, part in package.parts {
+    invariant recovered + discarded == package.parts[..position].sum(done => done.grams)
+
     if fates[position] is :recovered(_) { recovered += part.grams } else { discarded += part.grams }
   }
 
@@ -114,7 +134,22 @@ fn fate_of(
   }
 }
 
+// The package reaches this grade's threshold, and misses that of each better grade.
+pub spec fn is_earned(scale: [Grade], name: Text, recovered: Grams, total: Grams) -> Bool {
+  any rank, grade in scale {
+    grade.name == name
+      and reaches(grade, recovered, total)
+      and every better in scale[..rank] { not reaches(better, recovered, total) }
+  }
+}
+
+spec fn reaches(grade: Grade, recovered: Grams, total: Grams) -> Bool {
+  recovered.units * 100 * 100 >= total.units * grade.from_percent.units
+}
+
 fn grade_of(scale: [Grade], recovered: Grams, total: Grams) -> Grade {
+  claim is_earned(scale, result.name, recovered, total)
+
   scale.first_where(grade => compare_share(recovered, total, grade.from_percent) >= 0)
     else panic("the last grade starts from 0")
 }

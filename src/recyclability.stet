@@ -41,6 +41,14 @@ pub Assessment is Json
 
 // Grades a design in every district, in the order that the rules list them.
 pub fn assess(rules: Rules, design: Design) -> Assessment fails Invalid {
+  claim if succeeds {
+    result.grams == design.parts.sum(part => part.grams)
+      and result.districts.size == rules.tables.districts.size
+      and every index, district in rules.tables.districts {
+        is_sound(rules, district, design.parts, result.grams, result.districts[index])
+      }
+  }
+
   package = Package.new(rules, design)
   districts = rules.tables.districts
   outcomes = districts.map(district => recovery.evaluate(rules, district, package))
@@ -53,6 +61,30 @@ pub fn assess(rules: Rules, design: Design) -> Assessment fails Invalid {
     ),
     substitutions: substitution.find(rules, package, outcomes),
   }
+}
+
+spec fn is_sound(
+  rules: Rules,
+  district: District,
+  parts: [Part],
+  total: Grams,
+  found: DistrictResult,
+) -> Bool {
+  found.district == district.name
+    and found.parts.size == parts.size
+    and found.recovered_grams + found.discarded_grams == total
+    and found.recovered_grams
+      == range_list(0, parts.size).sum(position => if found.parts[position].fate is :recovered(_) {
+        Grams(parts[position].grams)
+      } else {
+        0
+      })
+    and recovery.is_earned(rules.tables.grades, found.grade, found.recovered_grams, total)
+    and every position, part in parts {
+      if found.parts[position].fate is :recovered(_) {
+        district.services.any(service => service.collects.has(part.material))
+      }
+    }
 }
 
 fn district_result(
