@@ -26,14 +26,68 @@ pub data Trace {
 }
 
 pub fn follow(rules: Rules, district: District, package: Package) -> Trace {
+  claim result.journeys.size == package.parts.size
+  claim every link in package.links {
+    travel_together(rules.tables.stages, package, link, result.journeys)
+  }
+
   var trace = collect(district, package)
-  for index in 0..rules.tables.stages.size { trace.pass_through(rules, package, index) }
+  for index in 0..rules.tables.stages.size {
+    invariant is_consistent(rules.tables.stages, package, trace)
+
+    trace.pass_through(rules, package, index)
+  }
+
   trace
+}
+
+// Two attached parts take the same service, and the same stages up to and including the first that
+// breaks their attachment. If none does, they end in the same place.
+pub spec fn travel_together(
+  stages: [Stage],
+  package: Package,
+  link: Link,
+  journeys: [Journey],
+) -> Bool {
+  journeys[link.from] == journeys[link.to]
+    or were_parted(stages, package, link, journeys[link.from], journeys[link.to])
+}
+
+// Parts that are still attached have had the same journey, and a stage parted all the others.
+spec fn is_consistent(stages: [Stage], package: Package, trace: Trace) -> Bool {
+  trace.journeys.size == package.parts.size
+    and (every link in trace.intact {
+      link.from < package.parts.size
+        and link.to < package.parts.size
+        and trace.journeys[link.from] == trace.journeys[link.to]
+    })
+    and every link in package.links {
+      trace.intact.has(link)
+        or were_parted(stages, package, link, trace.journeys[link.from], trace.journeys[link.to])
+    }
+}
+
+spec fn were_parted(stages: [Stage], package: Package, link: Link, a: Journey, b: Journey) -> Bool {
+  a.service == b.service and any step, index in a.stages {
+    step < b.stages.size
+      and a.stages[..step + 1] == b.stages[..step + 1]
+      and index < stages.size
+      and can_part(stages[index], package, link)
+  }
+}
+
+spec fn can_part(stage: Stage, package: Package, link: Link) -> Bool {
+  stage.breaks.has(link.method) or any material in stage.dissolves {
+    material == package.parts[link.from].material or material == package.parts[link.to].material
+  }
 }
 
 // Nobody takes a package apart at home, so each piece goes whole to the first service that collects
 // its main material.
 fn collect(district: District, package: Package) -> Trace {
+  claim result.intact == package.links and result.journeys.size == package.parts.size
+  claim every link in package.links { result.journeys[link.from] == result.journeys[link.to] }
+
   grouping = group(package.parts.size, package.links)
   starts = for_each_piece(package, grouping, piece => {
     material = sorting.main_material(piece)
@@ -51,6 +105,9 @@ fn collect(district: District, package: Package) -> Trace {
 }
 
 fn Trace.pass_through(edit self, rules: Rules, package: Package, index: Size) {
+  proved require is_consistent(rules.tables.stages, package, self)
+  claim is_consistent(rules.tables.stages, package, self)
+
   stage = rules.tables.stages[index]
   if not @journeys.any(journey => journey.is_at(stage)) { return }
 
@@ -93,8 +150,20 @@ fn breaks(stage: Stage, package: Package, link: Link) -> Bool {
 }
 
 pub fn group(part_count: Size, links: [Link]) -> Grouping {
+  claim result.size == part_count
+  claim every link in links {
+    if link.from < part_count and link.to < part_count { result[link.from] == result[link.to] }
+  }
+
   var pieces = graph.UnionFind.new()
-  for link in links { _ = pieces.union(link.from, link.to) }
+  for position, link in links {
+    invariant every done in links[..position] {
+      pieces.smallest_in_set(done.from) == pieces.smallest_in_set(done.to)
+    }
+
+    _ = pieces.union(link.from, link.to)
+  }
+
   pieces.labels(part_count)
 }
 
