@@ -50,6 +50,17 @@ pub fn evaluate(rules: Rules, district: District, package: Package) -> Outcome {
     }
   }
 
+  // A part is recovered exactly when nothing stands in its way.
+  claim result.trace.journeys.size == package.parts.size
+  claim every position, part in package.parts {
+    (result.fates[position] is :recovered(_))
+      == (result.trace.journeys[position].place is :sent(:stream(name))
+        and rules.tables.streams.get(name) is some(stream)
+        and stream.recovers.has(part.material)
+        and district.collects(part.material)
+        and is_clean(stream, load_of(name, package.parts, result.trace.journeys)))
+  }
+
   claim is_earned(rules.tables.grades, result.grade.name, result.recovered, package.grams)
 
   trace = journey.follow(rules, district, package)
@@ -77,8 +88,18 @@ pub fn evaluate(rules: Rules, district: District, package: Package) -> Outcome {
 }
 
 fn find_contaminations(rules: Rules, parts: [Part], journeys: [Journey]) -> List<Contamination> {
+  claim every name, stream in rules.tables.streams {
+    result.any(found => found.stream == name)
+      == not is_clean(stream, load_of(name, parts, journeys))
+  }
+
   var found = List<Contamination>()
   for name, stream in rules.tables.streams {
+    invariant every other, table in rules.tables.streams {
+      found.any(earlier => earlier.stream == other)
+        == (not _rest.has(other) and not is_clean(table, load_of(other, parts, journeys)))
+    }
+
     found.append(judge(name, stream, load_of(name, parts, journeys)))
   }
 
@@ -87,6 +108,11 @@ fn find_contaminations(rules: Rules, parts: [Part], journeys: [Journey]) -> List
 
 // The parts that end in a stream.
 fn load_of(stream: Str, parts: [Part], journeys: [Journey]) -> List<Part> {
+  claim result
+    == range_list(0, parts.size)
+      .filter(position => journeys[position].place is :sent(:stream(name)) and name == stream)
+      .map(position => parts[position])
+
   var load = List<Part>()
   for position, part in parts {
     if journeys[position].ends_in(stream) { load.push(part) }
@@ -95,19 +121,36 @@ fn load_of(stream: Str, parts: [Part], journeys: [Journey]) -> List<Part> {
   load
 }
 
-fn judge(name: Str, stream: Stream, load: [Part]) -> List<Contamination> {
-  var found = List<Contamination>()
-  stream_grams = load.sum(part => part.grams)
-  for material in Set.of(load.map(part => part.material)) {
-    if stream.recovers.has(material) { continue }
-    grams = load.sum(part => if part.material == material { Grams(part.grams) } else { 0 })
-    limit_percent = stream.tolerates.get(material) else 0
-    if compare_share(grams, stream_grams, limit_percent) > 0 {
-      found.push(Contamination { stream: name, material, grams, stream_grams, limit_percent })
-    }
-  }
+// Each material in the load is either recovered by the stream, or within its limit.
+spec fn is_clean(stream: Stream, load: [Part]) -> Bool {
+  every part in load { can_take(stream, load, part.material) }
+}
 
-  found
+spec fn can_take(stream: Stream, load: [Part], material: Text) -> Bool {
+  grams = load.sum(part => if part.material == material { Grams(part.grams) } else { 0 })
+  limit = stream.tolerates.get(material) else 0
+  stream.recovers.has(material)
+    or grams.units * 100 * 100 <= load.sum(part => part.grams).units * limit.units
+}
+
+fn judge(name: Str, stream: Stream, load: [Part]) -> List<Contamination> {
+  claim result.is_empty() == is_clean(stream, load)
+  claim every found in result { found.stream == name }
+
+  materials = Set.of(load.map(part => part.material)).keys()
+  materials.filter_map(material => excess(name, stream, load, material))
+}
+
+fn excess(name: Str, stream: Stream, load: [Part], material: Text) -> Contamination? {
+  claim (result is none) == can_take(stream, load, material)
+  claim if result is some(found) { found.stream == name }
+
+  if stream.recovers.has(material) { return none }
+  grams = load.sum(part => if part.material == material { Grams(part.grams) } else { 0 })
+  stream_grams = load.sum(part => part.grams)
+  limit_percent = stream.tolerates.get(material) else 0
+  if compare_share(grams, stream_grams, limit_percent) <= 0 { return none }
+  Contamination { stream: name, material, grams, stream_grams, limit_percent }
 }
 
 fn fate_of(
