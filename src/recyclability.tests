@@ -37,8 +37,13 @@ test "the substitutions are all those that raise a grade in the model, with the 
     helpful = redesigns(rules, design)
       .map(((change, changed)) => regraded(rules, change, design, changed))
       .filter(tried => not tried.raises.is_empty())
-    expect assess(rules, design).substitutions
-      == helpful.sorted_by(tried => (-tried.raises.size, tried.lowers.size))
+    expect assess(rules, design).substitutions == helpful.sorted_by(
+      tried => (
+        -tried.raises.size,
+        tried.lowers.size,
+        -tried.raises.sum(moved => moved.recovered_grams),
+      )
+    )
   })
 }
 

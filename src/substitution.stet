@@ -17,8 +17,7 @@ pub data Substitution {
 
 pub data GradeChange { district: Text, from: Text, to: Text, recovered_grams: Grams }
 
-// `outcomes` has the unchanged package's outcome in each district. The substitutions that help in
-// the most districts come first, and of those, the ones that do harm in the fewest.
+// `outcomes` has the unchanged package's outcome in each district.
 pub fn find(rules: Rules, package: Package, outcomes: [Outcome]) -> List<Substitution> {
   require outcomes.size == rules.tables.districts.size
 
@@ -28,7 +27,12 @@ pub fn find(rules: Rules, package: Package, outcomes: [Outcome]) -> List<Substit
     if not tried.raises.is_empty() { found.push(tried) }
   })
 
-  found.sorted_by(substitution => (-substitution.raises.size, substitution.lowers.size))
+  found.sorted_by(substitution => substitution.rank())
+}
+
+// The best substitution helps in the most districts, harms in the fewest, and then recovers most.
+fn Substitution.rank(self) -> (Int, Int, i128) {
+  (-@raises.size, @lowers.size, -@raises.sum(moved => i128(moved.recovered_grams.units)))
 }
 
 fn each_candidate(rules: Rules, package: Package, visit: fn(Change, Package)) {

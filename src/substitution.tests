@@ -54,3 +54,11 @@ test "a material that's offered twice is suggested once" {
   twice = samples.edited(samples.rules_json, `"glue": [`, `"glue": ["wash-off glue", `)
   expect suggested(samples.bottle(), twice) == suggested(samples.bottle())
 }
+
+test "of two that help in the same districts, the one that recovers more comes first" {
+  var design = samples.bottle()
+  design.parts.push(samples.part("crate", "PET", 200))
+  changed = suggested(design)
+    .filter_map(found => if found.change is :material(swap) { swap.part } else { none })
+  expect changed == ["label", "glue", "bottle", "crate"]
+}
