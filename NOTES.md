@@ -6,6 +6,9 @@
 - **Is contamination judged on one package, or on a whole bale?** Here it's one package: a
   contaminant's share is taken of what this package sends to the stream. That is stricter than a
   plant, where other packages dilute it.
+- **Should a package be marked down for spoiling other people's material?** Here the grade only
+  counts its own weight. A contaminant that reaches a stream alone is reported, and costs just the
+  weight of that part.
 - **What does a replacement part weigh?** Here, the same as the part that it replaces, so that a
   grade never rises just because a part got lighter.
 
@@ -17,3 +20,28 @@
 5. A package never gets a grade whose threshold it misses, even by a milligram.
 6. Every loss names a part that's responsible for it.
 7. A member who makes a suggested substitution gets the grade that was promised.
+
+## Other rules
+- Nobody takes a package apart at home. Each piece goes whole to the district's first service that
+  collects its main material, and is left behind if there's none. Sorting by hand is a stage.
+- A district collects a material if any of its services does, even one that the part didn't take.
+- A part is never split: all of it is recovered, or none.
+- A wanted part that's still attached to a tolerated one is recovered. The tolerated one is discarded.
+- Each tolerated material has its own limit, and exactly the limit is allowed.
+- A tie for the material that shows most goes to the heavier. A tie in weight goes to the name that
+  sorts first.
+- A covering part hides as much of the other as its own surface, while they're in the same piece.
+- A spoiled stream is blamed on its contaminants, and on any unwanted part, such as glue, that still
+  ties one to a wanted part.
+- A part that's sorted the wrong way is blamed on the parts that tipped the test, at the last stage
+  from which it would have been recovered alone. That's only so if it was of the piece's main
+  material. Otherwise it answers for itself.
+- A piece that's left behind or discarded whole is blamed as its heaviest part of the main material is.
+- Several parts can be blamed for one loss, so the blamed weights may overlap.
+- A substitution changes one part's material, or one attachment's method. It's suggested if it raises
+  the grade in any district, and lists those where it lowers it.
+- Substitutions are ordered by most districts raised, then fewest lowered, then most weight recovered
+  in those that are raised.
+- Printed percentages are rounded down.
+- Unknown fields and names are refused, and so are numbers with too many decimal places. Two parts,
+  stages, districts or grades can't have names that differ only in case.
