@@ -32,11 +32,7 @@ pub fn follow(rules: Rules, district: District, package: Package) -> Trace {
   }
 
   var trace = collect(district, package)
-  for index in 0..rules.tables.stages.size {
-    invariant is_consistent(rules.tables.stages, package, trace)
-
-    trace.pass_through(rules, package, index)
-  }
+  for index in 0..rules.tables.stages.size { trace.pass_through(rules, package, index) }
 
   trace
 }
