@@ -4,7 +4,7 @@ import ./input { Grams, Share }
 import ./journey { Journey, Trace }
 import ./rules { District, Grade, Rules, Stream }
 
-// What became of a part. Each case holds the name of the stream or the stage where it ended.
+// What became of a part. The text is the name of the stream or the stage where it ended.
 pub type Fate =
   | recovered(Text)
   | left_behind  // No service takes the piece that it's in.
@@ -35,6 +35,7 @@ pub data Outcome {
 
 pub fn evaluate(rules: Rules, district: District, package: Package) -> Outcome {
   claim result.fates.size == package.parts.size
+  claim result.trace.journeys.size == package.parts.size
   claim result.recovered + result.discarded == package.grams
   claim result.recovered
     == range_list(0, package.parts.size)
@@ -51,7 +52,6 @@ pub fn evaluate(rules: Rules, district: District, package: Package) -> Outcome {
   }
 
   // A part is recovered exactly when nothing stands in its way.
-  claim result.trace.journeys.size == package.parts.size
   claim every position, part in package.parts {
     (result.fates[position] is :recovered(_))
       == (result.trace.journeys[position].place is :sent(:stream(name))
