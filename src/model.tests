@@ -1,36 +1,50 @@
 // A slow, plain version of the grading. It carries each piece from stage to stage by recursion, and
 // shares only types with the real code.
 import ./design { Attachment, Design, Part }
-import ./recovery { Fate }
+import ./input { Grams }
+import ./recovery { Contamination, Fate }
+import ./recyclability { PartResult }
 import ./rules { Destination, District, Tables, Test }
 
-// Weights are in milligrams.
-pub data Expected { fates: List<Fate>, stages: List<List<Text>>, recovered: Int, grade: Text }
+// The contaminations are in order of stream, and then of material.
+pub data Expected {
+  parts: List<PartResult>,
+  contaminations: List<Contamination>,
+  recovered: Grams,
+  grade: Text,
+}
 
 data Ending { part: Part, stages: List<Text>, fate: Fate }
 
 pub fn expected(tables: Tables, district: District, design: Design) -> Expected {
-  var endings = List<Ending>()
+  var endings = List<Ending>(), services = Map<Text, Text>()
   for piece in pieces(design.parts, design.attachments) {
     if district.services.first_where(service => service.collects.has(heaviest(piece)))
         is some(service) {
       endings += carry(tables, piece, design.attachments, service.to, service.name, [])
+      for part in piece { services[part.name] = service.name }
     } else {
       endings += piece.map(part => Ending { part, stages: [], fate: :left_behind })
     }
   }
 
-  ordered = design.parts.flat_map(part => endings.filter(ending => ending.part == part))
-  fates = ordered.map(ending => judged(tables, district, ending, endings))
-  recovered = milligrams(
-    ordered
-      .filter(ending => judged(tables, district, ending, endings) is :recovered(_))
-      .map(ending => ending.part)
-  )
+  contaminations = excesses(tables, endings)
+  parts = design.parts
+    .flat_map(part => endings.filter(ending => ending.part == part))
+    .map(ending => PartResult {
+      name: ending.part.name,
+      material: ending.part.material,
+      grams: ending.part.grams,
+      service: services.get(ending.part.name),
+      stages: ending.stages,
+      fate: judged(tables, district, ending, contaminations),
+    })
+
+  recovered = parts.filter(part => part.fate is :recovered(_)).sum(part => part.grams)
   earned = tables.grades.filter(
-    grade => recovered * 10_000 >= milligrams(design.parts) * grade.from_percent.units
+    grade => recovered.units * 10_000 >= milligrams(design.parts) * grade.from_percent.units
   )
-  Expected { fates, stages: ordered.map(ending => ending.stages), recovered, grade: earned[0].name }
+  Expected { parts, contaminations, recovered, grade: earned[0].name }
 }
 
 // A part that reaches a stream is marked as recovered for now, and `judged` has the last word.
@@ -114,21 +128,42 @@ fn showing(piece: [Part], material: Str) -> Int {
     )
 }
 
-fn judged(tables: Tables, district: District, ending: Ending, endings: [Ending]) -> Fate {
+fn excesses(tables: Tables, endings: [Ending]) -> List<Contamination> {
+  var found = List<Contamination>()
+  for name in tables.streams.keys().sorted() {
+    stream = tables.streams[name]
+    load = endings.filter(ending => ending.fate == :recovered(name)).map(ending => ending.part)
+    for material in tables.materials.keys().sorted() {
+      if stream.recovers.has(material) { continue }
+      limit_percent = stream.tolerates.get(material) else 0
+      if weight_of(load, material) * 10_000 > milligrams(load) * limit_percent.units {
+        found.push(Contamination {
+          stream: name,
+          material,
+          grams: Grams.units(weight_of(load, material)),
+          stream_grams: Grams.units(milligrams(load)),
+          limit_percent,
+        })
+      }
+    }
+  }
+
+  found
+}
+
+fn judged(
+  tables: Tables,
+  district: District,
+  ending: Ending,
+  contaminations: [Contamination],
+) -> Fate {
   :recovered(name) = ending.fate else return ending.fate
-  stream = tables.streams[name]
-  if not stream.recovers.has(ending.part.material) { return :wrong_stream(name) }
+  if not tables.streams[name].recovers.has(ending.part.material) { return :wrong_stream(name) }
   if not district.services.flat_map(service => service.collects).has(ending.part.material) {
     return :not_collected(name)
   }
 
-  load = endings.filter(other => other.fate == ending.fate).map(other => other.part)
-  for material in tables.materials.keys().filter(material => not stream.recovers.has(material)) {
-    limit = stream.tolerates.get(material)?.units else 0
-    if weight_of(load, material) * 10_000 > milligrams(load) * limit { return :spoiled(name) }
-  }
-
-  :recovered(name)
+  if contaminations.map(found => found.stream).has(name) { :spoiled(name) } else { ending.fate }
 }
 
 fn weight_of(parts: [Part], material: Str) -> Int {

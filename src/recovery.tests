@@ -84,3 +84,12 @@ test "a service can discard what it collects" {
   tray = samples.checked(bonded([part("tray", "PET", 9)]))
   expect evaluate(samples.example_rules(), district, tray).fates == [:rejected("truck")]
 }
+
+test "each material that's over its limit is listed, in each stream" {
+  var design = bonded([part("tray", "PET", 90), part("film", "PVC", 1), part("tab", "paper", 2)])
+  design.parts.push(part("foil", "aluminium", 0.1))
+  design.parts.push(part("can", "steel", 40))
+  design.attachments.push(Attachment { part: "foil", to: "can", method: "bond" })
+  expect outcome("Ñuñoa", design).contaminations.map(found => "{found.material} in {found.stream}")
+    == ["PVC in PET flake", "paper in PET flake", "aluminium in steel scrap"]
+}

@@ -13,15 +13,17 @@ fn for_worlds(seed: u16, check: fn(Rules, Design)) {
   }
 }
 
-test "every route, fate, weight and grade matches the model's" (seed: u16) {
+test "every service, route, fate, contamination, weight and grade matches the model's" (seed: u16) {
   for_worlds(seed, (rules, design) => {
     assessment = assess(rules, design)
     expect assessment.districts.size == rules.tables.districts.size
     for index, result in assessment.districts {
       expect model.expected(rules.tables, rules.tables.districts[index], design) == model.Expected {
-        fates: result.parts.map(part => part.fate),
-        stages: result.parts.map(part => part.stages),
-        recovered: result.recovered_grams.units,
+        parts: result.parts,
+        contaminations: result.contaminations.sorted_by(
+          found => (found.stream[..], found.material[..])
+        ),
+        recovered: result.recovered_grams,
         grade: result.grade,
       }
 
@@ -88,12 +90,7 @@ fn regraded(rules: Rules, change: Change, design: Design, changed: Design) -> Su
   moves = rules.tables.districts.map(district => {
     after = model.expected(rules.tables, district, changed)
     from = model.expected(rules.tables, district, design).grade
-    GradeChange {
-      district: district.name,
-      from,
-      to: after.grade,
-      recovered_grams: Grams.units(after.recovered),
-    }
+    GradeChange { district: district.name, from, to: after.grade, recovered_grams: after.recovered }
   })
 
   // The generated grades are A, B and F.
