@@ -93,12 +93,16 @@ fn regraded(rules: Rules, change: Change, design: Design, changed: Design) -> Su
     GradeChange { district: district.name, from, to: after.grade, recovered_grams: after.recovered }
   })
 
-  // The generated grades are A, B and F.
   Substitution {
     change,
-    raises: moves.filter(moved => moved.to < moved.from),
-    lowers: moves.filter(moved => moved.to > moved.from),
+    raises: moves.filter(moved => rank(rules, moved.to) < rank(rules, moved.from)),
+    lowers: moves.filter(moved => rank(rules, moved.to) > rank(rules, moved.from)),
   }
+}
+
+// The best grade has rank 0.
+fn rank(rules: Rules, name: Str) -> Size {
+  rules.tables.grades.find_where(grade => grade.name == name) else panic("no such grade")
 }
 
 test "every loss has a part responsible for it, and nothing else does" (seed: u16) {

@@ -40,6 +40,20 @@ test "a substitution that helps in one district says where it does harm" {
     == [GradeChange { district: "Putre", from: "A", to: "F", recovered_grams: 0 }]
 }
 
+test "a grade is raised or lowered by its place on the scale, whatever it's called" {
+  // The scale is now A+, A, C and 0.
+  var renamed = samples.edited(samples.rules_json, `"name": "A"`, `"name": "A+"`)
+  renamed = samples.edited(renamed, `"name": "B"`, `"name": "A"`)
+  renamed = samples.edited(renamed, `"name": "F"`, `"name": "0"`)
+  design = samples.bottle_with([("cap", "PET"), ("label", "PVC"), ("glue", "wash-off glue")])
+  expect suggested(design, renamed)[0].raises.map(moved => "{moved.from} to {moved.to}")
+    == ["0 to A+", "0 to A+"]
+
+  jar = Design { name: "jar", parts: [samples.part("jar", "glass", 200)] }
+  expect suggested(jar, renamed)[0].lowers
+    == [GradeChange { district: "Putre", from: "A+", to: "0", recovered_grams: 0 }]
+}
+
 test "recovering more isn't enough, if the grade stays the same" {
   // A PP label would float off and be recovered, but the bottle is already an A.
   expect suggested(samples.bottle_with([("glue", "wash-off glue")])) == []

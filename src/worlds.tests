@@ -1,7 +1,7 @@
 // Makes up small rules and designs from a seed. They use few values, so that ties are common.
 import random { Rng }
 import ./design { Area, Attachment, Design, Part, Weight }
-import ./input { Density, Length, Share }
+import ./input { Density, Length, Name, Share }
 import ./rules { Destination, District, Grade, Route, Rules, Service, Stage, Stream, Tables, Test }
 
 const materials: List<Text> = ["PET", "PP", "PVC", "gum"]
@@ -12,6 +12,8 @@ const sizes: List<Length> = [10, 50, 90]
 const weights: List<Weight> = [0.001, 1, 1, 2, 8, 18]
 const areas: List<Area> = [0, 10, 20, 40]
 const limits: List<Share> = [0, 10, 50, 100]
+const grade_names: List<Name> = ["A+", "A", "B", "2", "10"]
+const thresholds: List<Share> = [100, 90, 50, 0.01, 0]
 
 pub fn world(seed: u32) -> (Rules, Design) {
   var rng = random.new(u64(seed))
@@ -28,12 +30,16 @@ fn some_tables(edit rng: Rng) -> Tables {
     stages: List.filled_by(stage_count, index => some_stage(edit rng, index, stage_count)),
     streams: Map.of(streams, name => (name, some_stream(edit rng))),
     districts: List.filled_by(2, index => some_district(edit rng, index, stage_count)),
-    grades: [
-      Grade { name: "A", from_percent: 90 },
-      Grade { name: "B", from_percent: 50 },
-      Grade { name: "F", from_percent: 0 },
-    ],
+    grades: some_scale(edit rng),
   }
+}
+
+// The names are shuffled, since nothing about a name says how good a grade is.
+fn some_scale(edit rng: Rng) -> List<Grade> {
+  var names = copy grade_names
+  rng.shuffle(edit names)
+  starts = thresholds.filter(start => start == 0 or rng.below(4) > 0)
+  List.filled_by(starts.size, rank => Grade { name: names[rank], from_percent: starts[rank] })
 }
 
 fn some_stage(edit rng: Rng, index: Int, stage_count: Int) -> Stage {
