@@ -32,10 +32,12 @@
   sorts first.
 - A covering part hides as much of the other as its own surface, while they're in the same piece.
 - A spoiled stream is blamed on its contaminants, and on any unwanted part, such as glue, that still
-  ties one to a wanted part.
+  ties one to a wanted part, alone or as one of a chain.
 - A part that's sorted the wrong way is blamed on the parts that tipped the test, at the last stage
   from which it would have been recovered alone. That's only so if it was of the piece's main
   material. Otherwise it answers for itself.
+- The parts that tip a test of looks are those of the material that shows most, unless they have no
+  outer surface. For any other test, they're those that would get the piece's answer on their own.
 - A piece that's left behind or discarded whole is blamed as its heaviest part of the main material is.
 - Several parts can be blamed for one loss, so the blamed weights may overlap.
 - A substitution changes one part's material, or one attachment's method. It's suggested if it raises

@@ -1,4 +1,5 @@
 // Finds the parts that are responsible for each loss.
+import graph
 import ./design { Package, Part }
 import ./journey
 import ./positions { positions_where }
@@ -54,24 +55,27 @@ fn Inquiry.contaminates(self, position: Size, stream: Str) -> Bool {
 }
 
 // The unwanted parts, such as glue, through which a contaminant is still attached to a wanted one.
+// Such a part can be reached from both ends of that chain, by ways that have no part in common.
 fn Inquiry.holders(self, contaminants: [Size], stream: Str) -> List<Size> {
   recovers = @rules.tables.streams[stream].recovers
+  count = @package.parts.size
+
+  // The graph has a node for each part and for each end, and a root that leads to both ends.
+  (contaminant_end, wanted_end, root) = (count, count + 1, count + 2)
+  var edges: List<(Int, Int)> = [(root, contaminant_end), (root, wanted_end)]
+  for position in contaminants { edges.push((contaminant_end, position)) }
   is_wanted = @package.parts.map(part => recovers.has(part.material))
-  links = @outcome.trace.intact
-  clumps = journey.group(
-    @package.parts.size,
-    links.filter(link => not is_wanted[link.from] and not is_wanted[link.to]),
-  )
-  tainted = Set.of(contaminants.map(position => clumps[position]))
-  touching = Set.of(
-    links
-      .filter(link => is_wanted[link.from] != is_wanted[link.to])
-      .map(link => if is_wanted[link.from] { link.to } else { link.from })
-  )
-  positions_where(
-    @package.parts.size,
-    position => touching.has(position) and tainted.has(clumps[position]),
-  )
+  for link in @outcome.trace.intact {
+    for (from, to) in [(link.from, link.to), (link.to, link.from)] {
+      if not is_wanted[to] {
+        edges.push((if is_wanted[from] { wanted_end } else { from }, to))
+      }
+    }
+  }
+
+  chains = graph.Graph.from_edges(root + 1, edges) else panic("each edge joins two of the nodes")
+  dominators = chains.dominators(root)
+  positions_where(count, position => dominators.immediate_dominator(position) == root)
 }
 
 // The heaviest part of the main material, in the piece that a part ended in.

@@ -30,6 +30,30 @@ test "a part that only hangs on a contaminant, or on the bottle, isn't holding i
   expect blamed("Valdivia", design, "bottle").map(found => found.0) == ["label", "glue"]
 }
 
+test "each part of a chain that holds a contaminant on is named" {
+  // A foil is glued to a PP label, which is glued to the bottle.
+  var design = samples.bottle_with([("label", "PP")])
+  design.parts[2].grams = 0.5
+  design = with_bonded(design, samples.part("foil glue", "hot melt", 0.01), "label")
+  design = with_bonded(design, samples.part("foil", "aluminium", 0.1), "foil glue")
+  expect blamed("Valdivia", design, "bottle") == [
+    ("foil", :contaminates("PET flake")),
+    ("label", :holds_contaminant("PET flake")),
+    ("glue", :holds_contaminant("PET flake")),
+    ("foil glue", :holds_contaminant("PET flake")),
+  ]
+}
+
+test "a material that's over its limit in one stream isn't blamed in another that tolerates it" {
+  // The bottle's paper label spoils the PET, and the can's is within the steel's 5%.
+  var design = samples.bottle()
+  design.parts.push(samples.part("can", "steel", 40))
+  design = with_bonded(design, samples.part("lid", "aluminium", 3), "can")
+  design = with_bonded(design, samples.part("wrapper", "paper", 1), "can")
+  expect blamed("Ñuñoa", design, "can") == [("lid", :contaminates("steel scrap"))]
+  expect blamed("Ñuñoa", design, "bottle").map(found => found.0) == ["label", "glue"]
+}
+
 test "glue that washed off isn't blamed for a label that sinks anyway" {
   design = samples.bottle_with([("label", "PVC"), ("glue", "wash-off glue")])
   expect blamed("Ñuñoa", design, "bottle") == [("label", :contaminates("PET flake"))]
@@ -43,6 +67,12 @@ test "two contaminants are both named, though removing either wouldn't help" {
 
 test "a sleeve that fools the optical sorter answers for the whole piece" {
   expect blamed("Ñuñoa", samples.sleeved_bottle(), each("bottle", "cap", "sleeve"))
+    == [("sleeve", :diverts("optical sorter"))]
+}
+
+test "a liner that has no outer surface isn't blamed for what the optical sorter sees" {
+  liner = Part { ..samples.part("liner", "PVC", 0.2), surface_cm2: 0 }
+  expect blamed("Ñuñoa", with_bonded(samples.sleeved_bottle(), liner, "cap"), "bottle")
     == [("sleeve", :diverts("optical sorter"))]
 }
 

@@ -1,10 +1,11 @@
 // A slow, plain version of the grading. It carries each piece from stage to stage by recursion, and
 // shares only types with the real code.
+import ./blame { Fault }
 import ./design { Attachment, Design, Part }
 import ./input { Grams }
 import ./recovery { Contamination, Fate }
 import ./recyclability { PartResult }
-import ./rules { Destination, District, Tables, Test }
+import ./rules { Destination, District, Stage, Tables, Test }
 
 // The contaminations are in order of stream, and then of material.
 pub data Expected {
@@ -14,31 +15,25 @@ pub data Expected {
   grade: Text,
 }
 
-data Ending { part: Part, stages: List<Text>, fate: Fate }
+// A piece on its way, with the attachments that no stage on that way has broken.
+data Piece { parts: List<Part>, holding: List<Attachment>, service: Text?, visits: List<Visit> }
+
+// A stage, and the parts that it sorted as one piece.
+data Visit { stage: Text, parts: List<Part> }
+
+data Ending { part: Part, piece: Piece, fate: Fate }
 
 pub fn expected(tables: Tables, district: District, design: Design) -> Expected {
-  var endings = List<Ending>(), services = Map<Text, Text>()
-  for piece in pieces(design.parts, design.attachments) {
-    if district.services.first_where(service => service.collects.has(heaviest(piece)))
-        is some(service) {
-      endings += carry(tables, piece, design.attachments, service.to, service.name, [])
-      for part in piece { services[part.name] = service.name }
-    } else {
-      endings += piece.map(part => Ending { part, stages: [], fate: :left_behind })
-    }
-  }
-
+  endings = endings_of(tables, district, design)
   contaminations = excesses(tables, endings)
-  parts = design.parts
-    .flat_map(part => endings.filter(ending => ending.part == part))
-    .map(ending => PartResult {
-      name: ending.part.name,
-      material: ending.part.material,
-      grams: ending.part.grams,
-      service: services.get(ending.part.name),
-      stages: ending.stages,
-      fate: judged(tables, district, ending, contaminations),
-    })
+  parts = endings.map(ending => PartResult {
+    name: ending.part.name,
+    material: ending.part.material,
+    grams: ending.part.grams,
+    service: ending.piece.service,
+    stages: ending.piece.visits.map(visit => visit.stage),
+    fate: judged(tables, district, ending, contaminations),
+  })
 
   recovered = parts.filter(part => part.fate is :recovered(_)).sum(part => part.grams)
   earned = tables.grades.filter(
@@ -47,35 +42,55 @@ pub fn expected(tables: Tables, district: District, design: Design) -> Expected 
   Expected { parts, contaminations, recovered, grade: earned[0].name }
 }
 
+fn endings_of(tables: Tables, district: District, design: Design) -> List<Ending> {
+  var endings = List<Ending>()
+  for parts in pieces(design.parts, design.attachments) {
+    piece = Piece { parts, holding: design.attachments, service: none, visits: [] }
+    if district.services.first_where(service => service.collects.has(heaviest(parts)))
+        is some(service) {
+      endings += carry(tables, Piece { ..piece, service: service.name }, service.to, service.name)
+    } else {
+      endings += ended(piece, :left_behind)
+    }
+  }
+
+  design.parts.flat_map(part => endings.filter(ending => ending.part == part))
+}
+
 // A part that reaches a stream is marked as recovered for now, and `judged` has the last word.
-fn carry(
-  tables: Tables,
-  piece: [Part],
-  attachments: [Attachment],
-  to: Destination,
-  from: Str,
-  visited: [Text],
-) -> List<Ending> {
+fn carry(tables: Tables, piece: Piece, to: Destination, from: Str) -> List<Ending> {
   name = match to {
-    :discard => return piece.map(part => Ending { part, stages: visited, fate: :rejected(from) })
-    :stream(stream) =>
-      return piece.map(part => Ending { part, stages: visited, fate: :recovered(stream) })
+    :discard => return ended(piece, :rejected(from))
+    :stream(stream) => return ended(piece, :recovered(stream))
     :stage(stage) => stage
   }
 
-  stage = tables.stages.filter(stage => stage.name == name)[0]
-  stages: List<Text> = visited + [name]
-  holding = attachments.filter(attachment => not stage.breaks.has(attachment.method))
-  var endings = piece
-    .filter(part => stage.dissolves.has(part.material))
-    .map(part => Ending { part, stages, fate: :dissolved(name) })
-  for smaller in pieces(piece.filter(part => not stage.dissolves.has(part.material)), holding) {
-    exits = stage.routes.filter(route => passes(tables, route.when, smaller)).map(route => route.to)
+  stage = stage_named(tables, name)
+  holding = piece.holding.filter(attachment => not stage.breaks.has(attachment.method))
+  var endings = List<Ending>()
+  for part in piece.parts.filter(part => stage.dissolves.has(part.material)) {
+    endings += ended(piece.broken_off([part], holding, name), :dissolved(name))
+  }
+
+  for parts in pieces(piece.parts.filter(part => not stage.dissolves.has(part.material)), holding) {
+    exits = stage.routes.filter(route => passes(tables, route.when, parts)).map(route => route.to)
       + [stage.otherwise]
-    endings += carry(tables, smaller, holding, exits[0], name, stages)
+    endings += carry(tables, piece.broken_off(parts, holding, name), exits[0], name)
   }
 
   endings
+}
+
+fn Piece.broken_off(self, parts: [Part], holding: [Attachment], stage: Str) -> Piece {
+  Piece { parts, holding, service: @service, visits: @visits + [Visit { stage, parts }] }
+}
+
+fn ended(piece: Piece, fate: Fate) -> List<Ending> {
+  piece.parts.map(part => Ending { part, piece, fate })
+}
+
+fn stage_named(tables: Tables, name: Str) -> Stage {
+  tables.stages.filter(stage => stage.name == name)[0]
 }
 
 fn pieces(parts: [Part], attachments: [Attachment]) -> List<List<Part>> {
@@ -94,10 +109,7 @@ fn pieces(parts: [Part], attachments: [Attachment]) -> List<List<Part>> {
 fn passes(tables: Tables, test: Test, piece: [Part]) -> Bool {
   match test {
     :made_of(materials) => materials.has(heaviest(piece))
-    :looks_like(materials) => {
-      most = piece.map(part => showing(piece, part.material)).max()
-      materials.has(heaviest(piece.filter(part => showing(piece, part.material) == most)))
-    }
+    :looks_like(materials) => materials.has(most_visible(piece))
     :contains(materials) => materials.any(material => weight_of(piece, material) > 0)
     :floats_in(liquid) => {
       // Every density that the generated worlds use divides this.
@@ -113,6 +125,11 @@ fn passes(tables: Tables, test: Test, piece: [Part]) -> Bool {
 fn heaviest(piece: [Part]) -> Text {
   names = piece.map(part => part.material).sorted()
   names.filter(name => names.all(other => weight_of(piece, other) <= weight_of(piece, name)))[0]
+}
+
+fn most_visible(piece: [Part]) -> Text {
+  most = piece.map(part => showing(piece, part.material)).max()
+  heaviest(piece.filter(part => showing(piece, part.material) == most))
 }
 
 fn showing(piece: [Part], material: Str) -> Int {
@@ -164,6 +181,99 @@ fn judged(
   }
 
   if contaminations.map(found => found.stream).has(name) { :spoiled(name) } else { ending.fate }
+}
+
+pub data Blame { lost: Text, culprit: Text, fault: Fault }
+
+// Who answers for each loss, by the rules in NOTES.md.
+pub fn blames(tables: Tables, district: District, design: Design) -> List<Blame> {
+  endings = endings_of(tables, district, design)
+  contaminations = excesses(tables, endings)
+  endings.flat_map(ending => {
+    culprits: List<(Text, Fault)> = match judged(tables, district, ending, contaminations) {
+      :recovered(_) => []
+      :spoiled(stream) => spoilers(tables, stream, endings, contaminations)
+      :left_behind | :rejected(_) => missorters(tables, district, body(ending.piece), ending.piece)
+      else => missorters(tables, district, ending.part, ending.piece)
+    }
+
+    culprits.map(((culprit, fault)) => Blame { lost: ending.part.name, culprit, fault })
+  })
+}
+
+fn spoilers(
+  tables: Tables,
+  stream: Str,
+  endings: [Ending],
+  contaminations: [Contamination],
+) -> List<(Text, Fault)> {
+  too_much = contaminations.filter(found => found.stream == stream).map(found => found.material)
+  load = endings.filter(ending => ending.fate == :recovered(stream))
+  ties = load
+    .filter(ending => too_much.has(ending.part.material))
+    .flat_map(ending => ties_from([ending.part], ending.piece, tables.streams[stream].recovers))
+  var found = List<(Text, Fault)>()
+  for ending in load {
+    if too_much.has(ending.part.material) {
+      found.push((ending.part.name, :contaminates(stream)))
+    } else if ties.has(ending.part) {
+      found.push((ending.part.name, :holds_contaminant(stream)))
+    }
+  }
+
+  found
+}
+
+// Extends a chain of unwanted parts in every way, and returns those of each that ends at a wanted
+// part.
+fn ties_from(chain: [Part], piece: Piece, wanted: [Text]) -> List<Part> {
+  last = chain[chain.size - 1].name
+  piece.parts
+    .filter(
+      next => not chain.has(next)
+        and piece.holding.any(
+          joint => (joint.part == last and joint.to == next.name)
+            or (joint.part == next.name and joint.to == last)
+        )
+    )
+    .flat_map(next => if wanted.has(next.material) {
+      copy chain
+    } else {
+      ties_from(chain + [next], piece, wanted)
+    })
+}
+
+fn body(piece: Piece) -> Part {
+  piece.parts
+    .filter(part => part.material == heaviest(piece.parts))
+    .sorted_by(part => (-part.grams, part.name[..]))[0]
+}
+
+fn missorters(tables: Tables, district: District, part: Part, piece: Piece) -> List<(Text, Fault)> {
+  alone = Piece { parts: [part], holding: [], service: none, visits: [] }
+  for visit in piece.visits.reversed() {
+    ending = carry(tables, alone, :stage(visit.stage), "")[0]
+    if judged(tables, district, ending, []) is not :recovered(_) { continue }
+    if heaviest(visit.parts) != part.material { break }
+    test = stage_named(tables, visit.stage).routes
+      .map(route => route.when)
+      .filter(test => passes(tables, test, visit.parts) != passes(tables, test, [part]))[0]
+    return visit.parts
+      .filter(other => tips(tables, test, visit.parts, other))
+      .map(other => (Text(other.name), Fault.diverts(visit.stage)))
+  }
+
+  [(part.name, :unrecovered)]
+}
+
+fn tips(tables: Tables, test: Test, piece: [Part], part: Part) -> Bool {
+  match test {
+    :made_of(_) => panic("a piece passes this just when a part of its main material does")
+    :looks_like(_) => part.material == most_visible(piece) and part.surface_cm2 > 0
+    :contains(materials) => materials.has(part.material)
+    :floats_in(liquid) => (tables.materials[part.material] < liquid) == passes(tables, test, piece)
+    :smaller_than(hole) => part.size_mm >= hole
+  }
 }
 
 fn weight_of(parts: [Part], material: Str) -> Int {

@@ -121,6 +121,22 @@ test "every loss has a part responsible for it, and nothing else does" (seed: u1
   })
 }
 
+test "each loss is blamed on the same parts as in the model" (seed: u16) {
+  for_worlds(seed, (rules, design) => {
+    for index, result in assess(rules, design).districts {
+      blames = result.responsible.flat_map(found => found.lost_parts.map(lost => model.Blame {
+        lost,
+        culprit: found.part,
+        fault: found.fault,
+      }))
+
+      expected = model.blames(rules.tables, rules.tables.districts[index], design)
+      expect blames.sorted_by(found => "{found}") == expected.sorted_by(found => "{found}")
+      expect result.responsible.map(found => -found.lost_grams).is_sorted()
+    }
+  })
+}
+
 test "the order of the parts and attachments changes no fate and no blame" (seed: u16) {
   for_worlds(seed, (rules, design) => {
     attachments = design.attachments.reversed()

@@ -27,6 +27,7 @@ pub fn deciding_parts(rules: Rules, test: Test, piece: [Part]) -> List<Size> {
   match test {
     :made_of(_) => parts_made_of(piece, main_material(piece))
     :looks_like(_) => parts_made_of(piece, visible_material(piece))
+      .filter(position => piece[position].surface_cm2 > 0)
     :contains(_) | :floats_in(_) | :smaller_than(_) => {
       answer = passes(rules, test, piece)
       positions_where(piece.size, position => passes(rules, test, [piece[position]]) == answer)
