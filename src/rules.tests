@@ -30,6 +30,10 @@ test "a name that refers to nothing is refused" {
   expect refusal(`"paper": 5`, `"card": 5`) == `stream "steel scrap": there's no material "card"`
   expect refusal(`"collects": ["PET"]`, `"collects": ["pet"]`)
     == `district "Valdivia", service "punto limpio": there's no material "pet"`
+  expect refusal(`"recovers": ["glass"]`, `"recovers": ["sand"]`)
+    == `stream "cullet": there's no material "sand"`
+  expect refusal(`{"stage": "bale breaker"}`, `{"stage": "depot"}`)
+    == `district "Ñuñoa", service "kerbside": there's no stage "depot"`
 }
 
 test "stages can't go round in circles" {
@@ -38,9 +42,16 @@ test "stages can't go round in circles" {
     == "stage \"magnet\": leads to stage \"{back}\", which must be listed after it"
 }
 
+test "a route can't lead back either" {
+  back = each("optical sorter", "magnet")
+  expect refusal(`{"stage": "polyolefin wash"}`, "\{\"stage\": \"{back}\"}")
+    == "stage \"optical sorter\": leads to stage \"{back}\", which must be listed after it"
+}
+
 test "tables that could be read in two ways are refused" {
   expect refusal(`"Putre"`, `"ñuñoa"`) == `district "ñuñoa": is listed twice`
   expect refusal(`"name": "magnet"`, `"name": "PET wash"`) == `stage "PET wash": is listed twice`
+  expect refusal(`"name": "B"`, `"name": "a"`) == `grade "a": is listed twice`
   expect refusal(`"paper": 5`, `"steel": 5`)
     == `stream "steel scrap": both recovers and tolerates material "steel"`
 }

@@ -1,0 +1,44 @@
+// The example bottle's whole report is in main.tests. These have the wordings that it lacks.
+import ./design { Design }
+import ./recyclability
+import ./samples
+
+fn lines(design: Design) -> List<Text> {
+  text(recyclability.assess(samples.example_rules(), design)).lines().map(line => Text(line.trim()))
+}
+
+test "a piece that's sorted the wrong way, and the attachment to change" {
+  printed = lines(samples.sleeved_bottle())
+  expect printed.has("bottle  PET   18 g  lost: discarded at optical sorter")
+  expect printed.has(
+    "sleeve sends its piece the wrong way at optical sorter, losing 22 g (bottle, cap, sleeve)"
+  )
+  expect printed.has("Attach sleeve to bottle by perforated shrink fit, instead of shrink fit:")
+}
+
+test "a part that dissolves, in a package that can't be bettered" {
+  printed = lines(samples.bottle_with([("glue", "wash-off glue")]))
+  expect printed.has("glue    wash-off glue  0.1 g  lost: dissolves at PET wash")
+  expect printed.last() == "No single substitution raises a grade."
+}
+
+test "a material that's tolerated, but not so much of it" {
+  var design = samples.bottle_with([("label", "PET")])
+  design.parts[3].grams = 0.2
+  expect lines(design).has("PET flake gets 0.2 g of hot melt in 29.3 g, and tolerates up to 0.5%")
+}
+
+test "the districts where a substitution does harm are printed with it" {
+  jar = Design { name: "jar", parts: [samples.part("jar", "glass", 200)] }
+  expect lines(jar).last_items(3) == [
+    "Use PET for jar, instead of glass:",
+    "raises Valdivia from F to A (100.00%)",
+    "but lowers Putre from A to F (0.00%)",
+  ]
+}
+
+test "a share is never printed as a threshold that it misses" {
+  parts = [samples.part("tray", "PET", 949.999), samples.part("pad", "paper", 50.001)]
+  expect lines(Design { name: "tray", parts })
+    .has("Ñuñoa: grade B, 949.999 g recovered (94.99%), 50.001 g discarded")
+}
