@@ -40,9 +40,25 @@ pub type Package {
 }
   claim @grams == @parts.sum(part => part.grams)
   claim every link in @links { link.from < @parts.size and link.to < @parts.size }
+  claim input.are_distinct(@parts.map(part => Text(part.name)))
+
+// The package has the design's parts, and a link for each of its attachments.
+pub spec fn Package.is_of(self, design: Design) -> Bool {
+  @parts == design.parts
+    and @links.size == design.attachments.size
+    and every position, link in @links { stands_for(@parts, link, design.attachments[position]) }
+}
+
+spec fn stands_for(parts: [Part], link: Link, attachment: Attachment) -> Bool {
+  link.from < parts.size
+    and link.to < parts.size
+    and parts[link.from].name == attachment.part
+    and parts[link.to].name == attachment.to
+    and link.method == attachment.method
+}
 
 pub fn Package.new(rules: Rules, design: Design) -> Package fails Invalid {
-  claim if succeeds { result.parts == design.parts }
+  claim if succeeds { result.is_of(design) }
 
   input.check_distinct("part", design.parts.map(part => Text(part.name)))
   for part in design.parts { check_part(rules, design.parts, part) }
@@ -75,6 +91,8 @@ fn check_part(rules: Rules, parts: [Part], part: Part) {
 }
 
 fn link_of(rules: Rules, parts: [Part], attachment: Attachment) -> Link {
+  claim if succeeds { stands_for(parts, result, attachment) }
+
   place = "{named("attachment of", attachment.part)} {named("to", attachment.to)}"
   if attachment.part == attachment.to {
     fail Invalid { place, problem: "needs two different parts" }

@@ -39,10 +39,21 @@ pub fn decode<T: Json + Owned>(source: [u8]) -> T fails Invalid {
   }
 }
 
+pub spec fn are_distinct(names: [Text]) -> Bool {
+  every i in 0..names.size {
+    every j in 0..i { names[i] != names[j] }
+  }
+}
+
 // Refuses names that a reader would take for the same one, such as "Ñuñoa" and "ñuñoa".
 pub fn check_distinct(kind: Str, names: [Text]) fails Invalid {
+  claim if succeeds { are_distinct(names) }
+
   var seen = Set<Text>()
-  for name in names {
+  for position, name in names {
+    invariant every i in 0..position { seen.has(unicode.name_key(names[i])) }
+    invariant are_distinct(names[..position])
+
     if not seen.add(unicode.name_key(name)) {
       fail Invalid { place: named(kind, name), problem: "is listed twice" }
     }

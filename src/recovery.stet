@@ -14,6 +14,18 @@ pub type Fate =
   | not_collected(Text)  // The stream recovers its material, but the district doesn't collect it.
   | spoiled(Text)        // It would have been recovered, but the stream is contaminated.
 
+// The stream that a part ended in, whether or not it was recovered there.
+pub spec fn Fate.stream(self) -> Text? {
+  match self {
+    :recovered(name) | :wrong_stream(name) | :not_collected(name) | :spoiled(name) => name
+    :left_behind | :dissolved(_) | :rejected(_) => none
+  }
+}
+
+pub spec fn Fate.is_in_same_place(self, other: Fate) -> Bool {
+  self == other or (@stream() is not none and @stream() == other.stream())
+}
+
 // More of a material than a stream can take.
 pub data Contamination {
   stream: Text,
@@ -62,6 +74,7 @@ pub fn evaluate(rules: Rules, district: District, package: Package) -> Outcome {
   }
 
   claim is_earned(rules.tables.grades, result.grade.name, result.recovered, package.grams)
+  claim result.keeps_parts_together(rules, package)
 
   trace = journey.follow(rules, district, package)
   contaminations = find_contaminations(rules, package.parts, trace.journeys)
@@ -85,6 +98,16 @@ pub fn evaluate(rules: Rules, district: District, package: Package) -> Outcome {
 
   grade = grade_of(rules.tables.grades, recovered, package.grams)
   Outcome { trace, contaminations, fates, recovered, discarded, grade }
+}
+
+pub spec fn Outcome.keeps_parts_together(self, rules: Rules, package: Package) -> Bool {
+  journeys = @trace.journeys
+  journeys.size == @fates.size == package.parts.size and every link in package.links {
+    journey.travel_together(rules.tables.stages, package, link, journeys)
+      and if journeys[link.from] == journeys[link.to] {
+        @fates[link.from].is_in_same_place(@fates[link.to])
+      }
+  }
 }
 
 fn find_contaminations(rules: Rules, parts: [Part], journeys: [Journey]) -> List<Contamination> {

@@ -1,10 +1,14 @@
 // The library's entry point. It uses no files or other ports.
+part proofs/results
+
 import json { Json }
 import ./blame { Culprit, Fault }
-import ./design { Design, Package, Part }
+import ./design { Design, Link, Package, Part }
 import ./input { Grams, Invalid }
+import ./journey { Journey }
+import ./promises
 import ./recovery { Contamination, Fate, Outcome }
-import ./rules { District, Rules }
+import ./rules { District, Rules, Stage }
 import ./substitution { Substitution }
 
 pub data Assessment {
@@ -49,16 +53,28 @@ pub fn assess(rules: Rules, design: Design) -> Assessment fails Invalid {
       }
   }
 
+  claim if succeeds {
+    every found in result.districts {
+      promises.lists_every_part(design, found)
+        and promises.keeps_parts_together(rules, design, found)
+    }
+  }
+
   package = Package.new(rules, design)
   districts = rules.tables.districts
   outcomes = districts.map(district => recovery.evaluate(rules, district, package))
+  results = List.filled_by(
+    districts.size,
+    index => district_result(rules, districts[index], package, outcomes[index]),
+  )
+  prove every found in results { promises.keeps_parts_together(rules, design, found) } by {
+    links_are_attachments(rules, design, package, found)
+  }
+
   Assessment {
     package: design.name,
     grams: package.grams,
-    districts: List.filled_by(
-      districts.size,
-      index => district_result(rules, districts[index], package, outcomes[index]),
-    ),
+    districts: results,
     substitutions: substitution.find(rules, package, outcomes),
   }
 }
@@ -93,29 +109,52 @@ fn district_result(
   package: Package,
   outcome: Outcome,
 ) -> DistrictResult {
+  proved require outcome.keeps_parts_together(rules, package)
+  claim every link in package.links {
+    promises.travel_together(
+      rules.tables.stages,
+      link.method,
+      result.parts[link.from],
+      result.parts[link.to],
+    )
+  }
+
+  parts =
+    List.filled_by(package.parts.size, position => part_result(rules, package, outcome, position))
+  prove every link in package.links {
+    promises.travel_together(rules.tables.stages, link.method, parts[link.from], parts[link.to])
+  } by {
+    routes_are_journeys(rules.tables.stages, package, outcome.trace.journeys, parts, link)
+  }
+
   DistrictResult {
     district: district.name,
     grade: outcome.grade.name,
     recovered_grams: outcome.recovered,
     discarded_grams: outcome.discarded,
-    parts: List.filled_by(
-      package.parts.size,
-      position => part_result(rules, package, outcome, position),
-    ),
+    parts,
     contaminations: outcome.contaminations,
     responsible: responsibilities(rules, district, package, outcome),
   }
 }
 
 fn part_result(rules: Rules, package: Package, outcome: Outcome, position: Size) -> PartResult {
+  claim shows(
+    rules.tables.stages,
+    package.parts[position],
+    outcome.trace.journeys[position],
+    result,
+  )
+  claim result.fate == outcome.fates[position]
+
   part = package.parts[position]
-  journey = outcome.trace.journeys[position]
+  trip = outcome.trace.journeys[position]
   PartResult {
     name: part.name,
     material: part.material,
     grams: part.grams,
-    service: journey.service,
-    stages: journey.stages.map(index => Text(rules.tables.stages[index].name)),
+    service: trip.service,
+    stages: trip.stages.map(index => Text(rules.tables.stages[index].name)),
     fate: outcome.fates[position],
   }
 }

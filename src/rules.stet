@@ -57,6 +57,10 @@ pub fn District.collects(self, material: Str) -> Bool {
 
 // Tables that have been checked, so every name in them refers to something.
 pub type Rules { pub readonly tables: Tables }
+  // A result gives a stage, a district or a grade by its name, which mustn't be ambiguous.
+  claim input.are_distinct(@tables.stages.map(stage => Text(stage.name)))
+  claim input.are_distinct(@tables.districts.map(district => Text(district.name)))
+  claim input.are_distinct(@tables.grades.map(grade => Text(grade.name)))
 
 pub fn Rules.read(source: [u8]) -> Rules fails Invalid { Rules.new(input.decode<Tables>(source)) }
 
