@@ -1,8 +1,10 @@
 // The rules that `assess` is proved to keep. They're stated of just what it's given and what it
 // returns, so they don't rely on any of the steps between.
-import ./design { Design }
+import ./design { Design, Part }
+import ./input { Grams }
+import ./recovery { Contamination, Fate }
 import ./recyclability { DistrictResult, PartResult }
-import ./rules { Rules, Stage }
+import ./rules { District, Rules, Stage, Stream }
 
 pub spec fn lists_every_part(design: Design, found: DistrictResult) -> Bool {
   found.parts.size == design.parts.size and every position, part in design.parts {
@@ -38,4 +40,99 @@ pub spec fn travel_together(stages: [Stage], method: Text, a: PartResult, b: Par
 
 spec fn can_part(stage: Stage, method: Text, a: PartResult, b: PartResult) -> Bool {
   stage.breaks.has(method) or stage.dissolves.has(a.material) or stage.dissolves.has(b.material)
+}
+
+// A part is only recovered from a stream that wants it, and that can take all that came with it.
+pub spec fn recovers_nothing_spoiled(rules: Rules, design: Design, found: DistrictResult) -> Bool {
+  opaque
+  every part in found.parts {
+    if part.fate is :recovered(name) {
+      rules.tables.streams.get(name) is some(stream)
+        and stream.recovers.has(part.material)
+        and is_clean(stream, load_in(name, design.parts, fates_in(found)))
+        and every excess in found.contaminations { excess.stream != name }
+    }
+  }
+}
+
+pub spec fn fates_in(found: DistrictResult) -> [Fate] { found.parts.map(part => part.fate) }
+
+// Each stream is judged by the parts that end in it. The contaminations are just the materials that
+// it can't take, and they decide whether a part that it wants is recovered or spoiled.
+pub spec fn is_judged(
+  rules: Rules,
+  district: District,
+  parts: [Part],
+  fates: [Fate],
+  contaminations: [Contamination],
+) -> Bool {
+  opaque
+  streams = rules.tables.streams
+  fates.size == parts.size
+    and (every found in contaminations {
+      streams.get(found.stream) is some(stream)
+        and is_excess(stream, load_in(found.stream, parts, fates), found)
+    })
+    and every position, part in parts {
+      if fates[position].stream() is some(name) {
+        streams.get(name) is some(stream)
+          and (can_take(stream, load_in(name, parts, fates), part.material)
+            or is_listed(contaminations, name, part.material))
+          and fates[position] == verdict(
+            district,
+            name,
+            stream,
+            part.material,
+            not is_clean(stream, load_in(name, parts, fates)),
+          )
+      }
+    }
+}
+
+pub spec fn verdict(
+  district: District,
+  name: Text,
+  stream: Stream,
+  material: Text,
+  is_spoiled: Bool,
+) -> Fate {
+  if not stream.recovers.has(material) { return :wrong_stream(name) }
+  if not district.services.any(service => service.collects.has(material)) {
+    return :not_collected(name)
+  }
+
+  if is_spoiled { :spoiled(name) } else { :recovered(name) }
+}
+
+// The parts whose fates are in a stream.
+pub spec fn load_in(stream: Text, parts: [Part], fates: [Fate]) -> [Part] {
+  range_list(0, min(parts.size, fates.size))
+    .filter(position => fates[position].stream() == stream)
+    .map(position => parts[position])
+}
+
+// Each material in the load is either recovered by the stream, or within its limit.
+pub spec fn is_clean(stream: Stream, load: [Part]) -> Bool {
+  every part in load { can_take(stream, load, part.material) }
+}
+
+pub spec fn can_take(stream: Stream, load: [Part], material: Text) -> Bool {
+  grams = load.sum(part => if part.material == material { Grams(part.grams) } else { 0 })
+  limit = stream.tolerates.get(material) else 0
+  stream.recovers.has(material)
+    or grams.units * 100 * 100 <= load.sum(part => part.grams).units * limit.units
+}
+
+// The load has too much of the material, and the figures that are given for it are right.
+pub spec fn is_excess(stream: Stream, load: [Part], found: Contamination) -> Bool {
+  load.any(part => part.material == found.material)
+    and not can_take(stream, load, found.material)
+    and found.grams
+      == load.sum(part => if part.material == found.material { Grams(part.grams) } else { 0 })
+    and found.stream_grams == load.sum(part => part.grams)
+    and found.limit_percent == (stream.tolerates.get(found.material) else 0)
+}
+
+pub spec fn is_listed(contaminations: [Contamination], stream: Text, material: Text) -> Bool {
+  any found in contaminations { found.stream == stream and found.material == material }
 }

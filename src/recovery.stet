@@ -2,6 +2,7 @@
 import ./design { Package, Part }
 import ./input { Grams, Share }
 import ./journey { Journey, Trace }
+import ./promises { can_take, is_clean, is_excess, is_judged, is_listed, load_in, verdict }
 import ./rules { District, Grade, Rules, Stream }
 
 // What became of a part. The text is the name of the stream or the stage where it ended.
@@ -70,11 +71,13 @@ pub fn evaluate(rules: Rules, district: District, package: Package) -> Outcome {
         and rules.tables.streams.get(name) is some(stream)
         and stream.recovers.has(part.material)
         and district.collects(part.material)
-        and is_clean(stream, load_of(name, package.parts, result.trace.journeys)))
+        and is_clean(stream, arrivals(name, package.parts, result.trace.journeys)))
   }
 
   claim is_earned(rules.tables.grades, result.grade.name, result.recovered, package.grams)
   claim result.keeps_parts_together(rules, package)
+  claim result.fates_match_journeys()
+  claim is_judged(rules, district, package.parts, result.fates, result.contaminations)
 
   trace = journey.follow(rules, district, package)
   contaminations = find_contaminations(rules, package.parts, trace.journeys)
@@ -88,6 +91,10 @@ pub fn evaluate(rules: Rules, district: District, package: Package) -> Outcome {
       trace.journeys[position],
     ),
   )
+
+  prove every name: Text {
+    arrivals(name, package.parts, trace.journeys) == load_in(name, package.parts, fates)
+  }
 
   var recovered: Grams = 0, discarded: Grams = 0
   for position, part in package.parts {
@@ -110,17 +117,45 @@ pub spec fn Outcome.keeps_parts_together(self, rules: Rules, package: Package) -
   }
 }
 
+pub spec fn Outcome.fates_match_journeys(self) -> Bool {
+  @trace.journeys.size == @fates.size and every position, fate in @fates {
+    fate.stream()
+      == if @trace.journeys[position].place is :sent(:stream(name)) { name } else { none }
+  }
+}
+
+// The parts whose journeys end in a stream.
+spec fn arrivals(stream: Text, parts: [Part], journeys: [Journey]) -> [Part] {
+  range_list(0, min(parts.size, journeys.size))
+    .filter(position => journeys[position].place is :sent(:stream(name)) and name == stream)
+    .map(position => parts[position])
+}
+
 fn find_contaminations(rules: Rules, parts: [Part], journeys: [Journey]) -> List<Contamination> {
+  proved require journeys.size == parts.size
+  claim every found in result {
+    rules.tables.streams.get(found.stream) is some(stream)
+      and is_excess(stream, arrivals(found.stream, parts, journeys), found)
+  }
+
+  claim every name, stream in rules.tables.streams {
+    misses_nothing(result, name, stream, arrivals(name, parts, journeys))
+  }
+
   claim every name, stream in rules.tables.streams {
     result.any(found => found.stream == name)
-      == not is_clean(stream, load_of(name, parts, journeys))
+      == not is_clean(stream, arrivals(name, parts, journeys))
   }
 
   var found = List<Contamination>()
   for name, stream in rules.tables.streams {
+    invariant every earlier in found {
+      rules.tables.streams.get(earlier.stream) is some(table)
+        and is_excess(table, arrivals(earlier.stream, parts, journeys), earlier)
+    }
+
     invariant every other, table in rules.tables.streams {
-      found.any(earlier => earlier.stream == other)
-        == (not _rest.has(other) and not is_clean(table, load_of(other, parts, journeys)))
+      _rest.has(other) or misses_nothing(found, other, table, arrivals(other, parts, journeys))
     }
 
     found.append(judge(name, stream, load_of(name, parts, journeys)))
@@ -129,12 +164,20 @@ fn find_contaminations(rules: Rules, parts: [Part], journeys: [Journey]) -> List
   found
 }
 
+spec fn misses_nothing(
+  contaminations: [Contamination],
+  name: Text,
+  stream: Stream,
+  load: [Part],
+) -> Bool {
+  every part in load {
+    can_take(stream, load, part.material) or is_listed(contaminations, name, part.material)
+  }
+}
+
 // The parts that end in a stream.
 fn load_of(stream: Str, parts: [Part], journeys: [Journey]) -> List<Part> {
-  claim result
-    == range_list(0, parts.size)
-      .filter(position => journeys[position].place is :sent(:stream(name)) and name == stream)
-      .map(position => parts[position])
+  claim result == arrivals(stream, parts, journeys)
 
   var load = List<Part>()
   for position, part in parts {
@@ -144,21 +187,9 @@ fn load_of(stream: Str, parts: [Part], journeys: [Journey]) -> List<Part> {
   load
 }
 
-// Each material in the load is either recovered by the stream, or within its limit.
-spec fn is_clean(stream: Stream, load: [Part]) -> Bool {
-  every part in load { can_take(stream, load, part.material) }
-}
-
-spec fn can_take(stream: Stream, load: [Part], material: Text) -> Bool {
-  grams = load.sum(part => if part.material == material { Grams(part.grams) } else { 0 })
-  limit = stream.tolerates.get(material) else 0
-  stream.recovers.has(material)
-    or grams.units * 100 * 100 <= load.sum(part => part.grams).units * limit.units
-}
-
 fn judge(name: Str, stream: Stream, load: [Part]) -> List<Contamination> {
-  claim result.is_empty() == is_clean(stream, load)
-  claim every found in result { found.stream == name }
+  claim every found in result { found.stream == name and is_excess(stream, load, found) }
+  claim misses_nothing(result, name, stream, load)
 
   materials = Set.of(load.map(part => part.material)).keys()
   materials.filter_map(material => excess(name, stream, load, material))
@@ -166,7 +197,7 @@ fn judge(name: Str, stream: Stream, load: [Part]) -> List<Contamination> {
 
 fn excess(name: Str, stream: Stream, load: [Part], material: Text) -> Contamination? {
   claim (result is none) == can_take(stream, load, material)
-  claim if result is some(found) { found.stream == name }
+  claim if result is some(found) { found.stream == name and found.material == material }
 
   if stream.recovers.has(material) { return none }
   grams = load.sum(part => if part.material == material { Grams(part.grams) } else { 0 })
@@ -183,6 +214,18 @@ fn fate_of(
   part: Part,
   trip: Journey,
 ) -> Fate {
+  claim match trip.place {
+    :sent(:stream(name)) => rules.tables.streams.get(name) is some(stream)
+      and result == verdict(
+        district,
+        name,
+        stream,
+        part.material,
+        contaminations.any(found => found.stream == name),
+      )
+    else => result.stream() is none
+  }
+
   match trip.place {
     :uncollected => :left_behind
     :dissolved => :dissolved(trip.last_stop(rules))

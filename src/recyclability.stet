@@ -60,6 +60,19 @@ pub fn assess(rules: Rules, design: Design) -> Assessment fails Invalid {
     }
   }
 
+  claim if succeeds {
+    every index, district in rules.tables.districts {
+      found = result.districts[index]
+      promises.is_judged(
+        rules,
+        district,
+        design.parts,
+        promises.fates_in(found),
+        found.contaminations,
+      ) and promises.recovers_nothing_spoiled(rules, design, found)
+    }
+  }
+
   package = Package.new(rules, design)
   districts = rules.tables.districts
   outcomes = districts.map(district => recovery.evaluate(rules, district, package))
@@ -69,6 +82,12 @@ pub fn assess(rules: Rules, design: Design) -> Assessment fails Invalid {
   )
   prove every found in results { promises.keeps_parts_together(rules, design, found) } by {
     links_are_attachments(rules, design, package, found)
+  }
+
+  prove every index, found in results {
+    promises.recovers_nothing_spoiled(rules, design, found)
+  } by {
+    judged_streams_are_clean(rules, districts[index], design, found)
   }
 
   Assessment {
@@ -110,6 +129,7 @@ fn district_result(
   outcome: Outcome,
 ) -> DistrictResult {
   proved require outcome.keeps_parts_together(rules, package)
+  claim promises.fates_in(result) == outcome.fates
   claim every link in package.links {
     promises.travel_together(
       rules.tables.stages,

@@ -67,3 +67,20 @@ proof fn links_are_attachments(
     }
   }
 }
+
+proof fn judged_streams_are_clean(
+  rules: Rules,
+  district: District,
+  design: Design,
+  found: DistrictResult,
+) {
+  require promises.is_judged(
+    rules,
+    district,
+    design.parts,
+    promises.fates_in(found),
+    found.contaminations,
+  )
+  require promises.lists_every_part(design, found)
+  claim promises.recovers_nothing_spoiled(rules, design, found)
+}
