@@ -1,9 +1,12 @@
 // Finds the parts that are responsible for each loss.
+part proofs/contaminants
+
 import graph
 import ./design { Package, Part }
 import ./journey
 import ./positions { positions_where }
-import ./recovery { Outcome }
+import ./promises
+import ./recovery { Fate, Outcome }
 import ./rules { Destination, District, Rules }
 import ./sorting
 
@@ -31,7 +34,14 @@ pub fn culprits(
   outcome: Outcome,
   position: Size,
 ) -> List<Culprit> {
+  proved require position < package.parts.size and outcome.fates_match_journeys()
+  proved require promises.is_judged(
+    rules, district, package.parts, outcome.fates, outcome.contaminations,
+  )
+  claim explains(rules, package.parts, outcome.fates, position, result)
+
   inquiry = Inquiry { rules, district, package, outcome }
+  proof contaminants_are_listed(inquiry, position)
   match outcome.fates[position] {
     :recovered(_) => []
     :spoiled(stream) => inquiry.spoilers(stream)
@@ -41,14 +51,55 @@ pub fn culprits(
   }
 }
 
+// A lost part has a culprit. If it's spoiled, those said to contaminate are its stream's
+// contaminants.
+pub spec fn explains(
+  rules: Rules,
+  parts: [Part],
+  fates: [Fate],
+  lost: Int,
+  found: [Culprit],
+) -> Bool {
+  0 <= lost < fates.size
+    and found.is_empty() == (fates[lost] is :recovered(_))
+    and every suspect: Size {
+      every stream: Text {
+        found.has(Culprit { part: suspect, fault: :contaminates(stream) })
+          == (fates[lost] == :spoiled(stream)
+            and promises.is_contaminant(rules, parts, fates, suspect, stream))
+      }
+    }
+}
+
 fn Inquiry.spoilers(self, stream: Str) -> List<Culprit> {
-  contaminants = positions_where(@package.parts.size, position => @contaminates(position, stream))
+  claim if any suspect in 0..@package.parts.size { @has_listed_material(suspect, stream) } {
+    not result.is_empty()
+  }
+
+  claim every suspect: Size {
+    every name: Text {
+      result.has(Culprit { part: suspect, fault: :contaminates(name) })
+        == (name == stream and @has_listed_material(suspect, stream))
+    }
+  }
+
+  contaminants = @contaminants(stream)
   holders = @holders(contaminants, stream).filter(position => not @contaminates(position, stream))
   contaminants.map(part => Culprit { part, fault: :contaminates(stream) })
     + holders.map(part => Culprit { part, fault: :holds_contaminant(stream) })
 }
 
+fn Inquiry.contaminants(self, stream: Str) -> List<Size> {
+  claim every position: Size {
+    result.has(position) == @has_listed_material(position, stream)
+  }
+
+  positions_where(@package.parts.size, position => @contaminates(position, stream))
+}
+
 fn Inquiry.contaminates(self, position: Size, stream: Str) -> Bool {
+  claim result == @has_listed_material(position, stream)
+
   material = @package.parts[position].material
   @outcome.trace.journeys[position].ends_in(stream)
     and @outcome.contaminations.any(found => found.stream == stream and found.material == material)
@@ -89,6 +140,8 @@ fn Inquiry.body_of(self, position: Size) -> Size {
 }
 
 fn Inquiry.diverters_or_itself(self, position: Size) -> List<Culprit> {
+  claim not result.is_empty() and every culprit in result { culprit.fault is not :contaminates(_) }
+
   diverters = @diverters(position)
   if diverters.is_empty() { [Culprit { part: position, fault: :unrecovered }] } else { diverters }
 }
@@ -96,6 +149,8 @@ fn Inquiry.diverters_or_itself(self, position: Size) -> List<Culprit> {
 // Finds the last stage from which a part could have been recovered on its own, and the other parts
 // that tipped the test there.
 fn Inquiry.diverters(self, position: Size) -> List<Culprit> {
+  claim every culprit in result { culprit.fault is :diverts(_) }
+
   part = @package.parts[position]
   stages = @rules.tables.stages
   index = @outcome.trace.journeys[position].stages.last_where(

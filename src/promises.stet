@@ -1,9 +1,10 @@
 // The rules that `assess` is proved to keep. They're stated of just what it's given and what it
 // returns, so they don't rely on any of the steps between.
+import ./blame { Fault }
 import ./design { Design, Part }
 import ./input { Grams }
 import ./recovery { Contamination, Fate }
-import ./recyclability { DistrictResult, PartResult }
+import ./recyclability { DistrictResult, PartResult, Responsibility }
 import ./rules { District, Rules, Stage, Stream }
 
 pub spec fn lists_every_part(design: Design, found: DistrictResult) -> Bool {
@@ -135,4 +136,66 @@ pub spec fn is_excess(stream: Stream, load: [Part], found: Contamination) -> Boo
 
 pub spec fn is_listed(contaminations: [Contamination], stream: Text, material: Text) -> Bool {
   any found in contaminations { found.stream == stream and found.material == material }
+}
+
+// Just the parts that are lost have someone responsible, who is one of the package's parts.
+pub spec fn accounts_for_each_loss(
+  parts: [Part],
+  fates: [Fate],
+  responsible: [Responsibility],
+) -> Bool {
+  opaque
+  fates.size == parts.size
+    and (every found in responsible {
+      any part in parts { part.name == found.part }
+    })
+    and every position, part in parts {
+      (fates[position] is not :recovered(_))
+        == any found in responsible { found.lost_parts.has(part.name) }
+    }
+}
+
+// A part that's spoiled is blamed on every contaminant in its stream. No other part is said to
+// contaminate anything.
+pub spec fn blames_contaminants(
+  rules: Rules,
+  parts: [Part],
+  fates: [Fate],
+  responsible: [Responsibility],
+) -> Bool {
+  opaque
+  fates.size == parts.size and every lost in 0..parts.size {
+    every suspect in 0..parts.size {
+      every stream: Text {
+        is_blamed(responsible, parts[suspect].name, :contaminates(stream), parts[lost].name)
+          == (fates[lost] == :spoiled(stream)
+            and is_contaminant(rules, parts, fates, suspect, stream))
+      }
+    }
+  }
+}
+
+pub spec fn is_blamed(
+  responsible: [Responsibility],
+  culprit: Text,
+  fault: Fault,
+  lost: Text,
+) -> Bool {
+  any found in responsible {
+    found.part == culprit and found.fault == fault and found.lost_parts.has(lost)
+  }
+}
+
+// The part ends in the stream, which gets more of its material than it can take.
+pub spec fn is_contaminant(
+  rules: Rules,
+  parts: [Part],
+  fates: [Fate],
+  position: Int,
+  name: Text,
+) -> Bool {
+  0 <= position < min(parts.size, fates.size)
+    and fates[position].stream() == name
+    and rules.tables.streams.get(name) is some(stream)
+    and not can_take(stream, load_in(name, parts, fates), parts[position].material)
 }

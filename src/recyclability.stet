@@ -73,6 +73,18 @@ pub fn assess(rules: Rules, design: Design) -> Assessment fails Invalid {
     }
   }
 
+  claim if succeeds {
+    every found in result.districts {
+      promises.accounts_for_each_loss(design.parts, promises.fates_in(found), found.responsible)
+        and promises.blames_contaminants(
+          rules,
+          design.parts,
+          promises.fates_in(found),
+          found.responsible,
+        )
+    }
+  }
+
   package = Package.new(rules, design)
   districts = rules.tables.districts
   outcomes = districts.map(district => recovery.evaluate(rules, district, package))
@@ -128,7 +140,10 @@ fn district_result(
   package: Package,
   outcome: Outcome,
 ) -> DistrictResult {
-  proved require outcome.keeps_parts_together(rules, package)
+  proved require outcome.keeps_parts_together(rules, package) and outcome.fates_match_journeys()
+  proved require promises.is_judged(
+    rules, district, package.parts, outcome.fates, outcome.contaminations,
+  )
   claim promises.fates_in(result) == outcome.fates
   claim every link in package.links {
     promises.travel_together(
@@ -185,19 +200,68 @@ fn responsibilities(
   package: Package,
   outcome: Outcome,
 ) -> List<Responsibility> {
-  var losses = Map<Culprit, List<Part>>()
-  for position, part in package.parts {
-    for culprit in blame.culprits(rules, district, package, outcome, position) {
-      losses.get_or_insert(culprit, []).push(part)
-    }
-  }
+  proved require outcome.fates_match_journeys()
+  proved require promises.is_judged(
+    rules, district, package.parts, outcome.fates, outcome.contaminations,
+  )
+  claim promises.accounts_for_each_loss(package.parts, outcome.fates, result)
+  claim promises.blames_contaminants(rules, package.parts, outcome.fates, result)
 
+  culprits = List.filled_by(
+    package.parts.size,
+    position => blame.culprits(rules, district, package, outcome, position),
+  )
+  found = by_culprit(package.parts, culprits)
+  proof culprits_are_named(rules, package.parts, outcome.fates, culprits, found)
+  found
+}
+
+// `culprits` has those who are responsible for the loss of each part.
+fn by_culprit(parts: [Part], culprits: [List<Culprit>]) -> List<Responsibility> {
+  proved require culprits.size == parts.size
+  claim names_just(parts, culprits, result)
+
+  losses = losses_of(culprits)
   found = losses.map((culprit, lost) => Responsibility {
-    part: package.parts[culprit.part].name,
+    part: parts[culprit.part].name,
     fault: culprit.fault,
-    lost_parts: lost.map(part => Text(part.name)),
-    lost_grams: lost.sum(part => part.grams),
+    lost_parts: lost.map(position => Text(parts[position].name)),
+    lost_grams: lost.sum(position => parts[position].grams),
   })
 
   found.sorted_by(responsibility => -responsibility.lost_grams)
+}
+
+// The positions of the parts that each culprit has lost.
+fn losses_of(culprits: [List<Culprit>]) -> Map<Culprit, List<Size>> {
+  claim every culprit: Culprit {
+    every lost: Size {
+      (result.get(culprit) is some(positions) and positions.has(lost))
+        == (lost < culprits.size and culprits[lost].has(culprit))
+    }
+  }
+
+  var losses = Map<Culprit, List<Size>>()
+  for position, responsible in culprits {
+    invariant every culprit: Culprit {
+      every lost: Size {
+        (losses.get(culprit) is some(positions) and positions.has(lost))
+          == (lost < position and culprits[lost].has(culprit))
+      }
+    }
+
+    for index, next in responsible {
+      invariant every culprit: Culprit {
+        every lost: Size {
+          (losses.get(culprit) is some(positions) and positions.has(lost))
+            == ((lost < position and culprits[lost].has(culprit))
+              or (lost == position and responsible[..index].has(culprit)))
+        }
+      }
+
+      losses.get_or_insert(next, []).push(position)
+    }
+  }
+
+  losses
 }
