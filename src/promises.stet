@@ -1,11 +1,12 @@
 // The rules that `assess` is proved to keep. They're stated of just what it's given and what it
 // returns, so they don't rely on any of the steps between.
 import ./blame { Fault }
-import ./design { Design, Part }
+import ./design { Attachment, Design, Part }
 import ./input { Grams }
 import ./recovery { Contamination, Fate }
-import ./recyclability { DistrictResult, PartResult, Responsibility }
-import ./rules { District, Rules, Stage, Stream }
+import ./recyclability { Assessment, DistrictResult, PartResult, Responsibility }
+import ./rules { District, Grade, Rules, Stage, Stream }
+import ./substitution { Change, GradeChange, Substitution }
 
 pub spec fn lists_every_part(design: Design, found: DistrictResult) -> Bool {
   found.parts.size == design.parts.size and every position, part in design.parts {
@@ -198,4 +199,51 @@ pub spec fn is_contaminant(
     and fates[position].stream() == name
     and rules.tables.streams.get(name) is some(stream)
     and not can_take(stream, load_in(name, parts, fates), parts[position].material)
+}
+
+// The grade is the better of the two by its place on the scale.
+pub spec fn is_better(scale: [Grade], grade: Text, other: Text) -> Bool {
+  opaque
+  any rank in 0..scale.size {
+    scale[rank].name == grade and any later in rank + 1..scale.size { scale[later].name == other }
+  }
+}
+
+// Of the moves in all the districts, a substitution lists just those that go up or down the scale.
+pub spec fn lists_moves(scale: [Grade], moves: [GradeChange], found: Substitution) -> Bool {
+  found.raises == moves.filter(moved => is_better(scale, moved.to, moved.from))
+    and found.lowers == moves.filter(moved => is_better(scale, moved.from, moved.to))
+}
+
+pub spec fn moves_between(before: Assessment, after: Assessment) -> [GradeChange] {
+  range_list(0, min(before.districts.size, after.districts.size)).map(index => GradeChange {
+    district: before.districts[index].district,
+    from: before.districts[index].grade,
+    to: after.districts[index].grade,
+    recovered_grams: after.districts[index].recovered_grams,
+  })
+}
+
+// The member has made this change to one part or attachment, and no other.
+pub spec fn is_redesign(design: Design, change: Change, redesign: Design) -> Bool {
+  match change {
+    :material(swap) => redesign.attachments == design.attachments
+      and any position, part in design.parts {
+        part.name == swap.part
+          and redesign.parts
+            == design.parts.with_item_at(position, Part { ..part, material: swap.material })
+      }
+    :method(swap) => {
+      named = Attachment { part: swap.part, to: swap.to, method: swap.instead_of }
+      redesign.parts == design.parts and any position in 0..design.attachments.size {
+        (every other, attachment in design.attachments {
+          (attachment == named) == (other == position)
+        })
+          and redesign.attachments == design.attachments.with_item_at(position, Attachment {
+            ..named,
+            method: swap.method,
+          })
+      }
+    }
+  }
 }

@@ -75,6 +75,7 @@ pub fn evaluate(rules: Rules, district: District, package: Package) -> Outcome {
   }
 
   claim is_earned(rules.tables.grades, result.grade.name, result.recovered, package.grams)
+  claim rules.tables.grades.has(result.grade)
   claim result.keeps_parts_together(rules, package)
   claim result.fates_match_journeys()
   claim is_judged(rules, district, package.parts, result.fates, result.contaminations)
@@ -105,6 +106,25 @@ pub fn evaluate(rules: Rules, district: District, package: Package) -> Outcome {
 
   grade = grade_of(rules.tables.grades, recovered, package.grams)
   Outcome { trace, contaminations, fates, recovered, discarded, grade }
+}
+
+// The grade and the recovered weight that `evaluate` gives, for claims that compare two packages.
+pub spec fn grade_in(rules: Rules, district: District, package: Package) -> Text {
+  opaque
+  if evaluate(rules, district, package) returns _ {
+    evaluate(rules, district, package).grade.name
+  } else {
+    ""
+  }
+}
+
+pub spec fn recovered_in(rules: Rules, district: District, package: Package) -> Grams {
+  opaque
+  if evaluate(rules, district, package) returns _ {
+    evaluate(rules, district, package).recovered
+  } else {
+    0
+  }
 }
 
 pub spec fn Outcome.keeps_parts_together(self, rules: Rules, package: Package) -> Bool {

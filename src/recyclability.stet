@@ -1,5 +1,5 @@
 // The library's entry point. It uses no files or other ports.
-part proofs/results
+part proofs/results, proofs/redesigns
 
 import json { Json }
 import ./blame { Culprit, Fault }
@@ -9,7 +9,7 @@ import ./journey { Journey }
 import ./promises
 import ./recovery { Contamination, Fate, Outcome }
 import ./rules { District, Rules, Stage }
-import ./substitution { Substitution }
+import ./substitution { Change, Substitution }
 
 pub data Assessment {
   package: Text,
@@ -85,6 +85,11 @@ pub fn assess(rules: Rules, design: Design) -> Assessment fails Invalid {
     }
   }
 
+  // What this means for a member is in `substitution_gives_its_grades`.
+  claim if succeeds {
+    any package: Package { package.is_of(design) and is_graded(rules, package, result) }
+  }
+
   package = Package.new(rules, design)
   districts = rules.tables.districts
   outcomes = districts.map(district => recovery.evaluate(rules, district, package))
@@ -102,12 +107,57 @@ pub fn assess(rules: Rules, design: Design) -> Assessment fails Invalid {
     judged_streams_are_clean(rules, districts[index], design, found)
   }
 
-  Assessment {
+  assessment = Assessment {
     package: design.name,
     grams: package.grams,
     districts: results,
     substitutions: substitution.find(rules, package, outcomes),
   }
+
+  prove substitution.grades_of(outcomes) == assessment.districts.map(found => found.grade)
+  prove is_graded(rules, package, assessment)
+  assessment
+}
+
+// A member who makes a suggested substitution, and has the new design assessed, sees a grade rise.
+// The grades that rise and fall are just those that it listed, with the weights that it gave.
+pub proof fn substitution_gives_its_grades(rules: Rules, design: Design, redesign: Design) {
+  claim if assess(rules, design) returns before {
+    if assess(rules, redesign) returns after {
+      every suggested in before.substitutions {
+        if promises.is_redesign(design, suggested.change, redesign) {
+          not suggested.raises.is_empty()
+            and promises.lists_moves(
+              rules.tables.grades,
+              promises.moves_between(before, after),
+              suggested,
+            )
+        }
+      }
+    }
+  }
+
+  if assess(rules, design) returns before {
+    if assess(rules, redesign) returns after {
+      promises_are_kept(rules, design, redesign, before, after)
+    }
+  }
+}
+
+// The grades are those of this package, and so are the substitutions.
+spec fn is_graded(rules: Rules, package: Package, assessment: Assessment) -> Bool {
+  opaque
+  grades = assessment.districts.map(found => found.grade)
+  assessment.districts.size == rules.tables.districts.size
+    and (every index, district in rules.tables.districts {
+      assessment.districts[index].district == district.name
+        and assessment.districts[index].grade == recovery.grade_in(rules, district, package)
+        and assessment.districts[index].recovered_grams
+          == recovery.recovered_in(rules, district, package)
+    })
+    and every found in assessment.substitutions {
+      substitution.was_tried(rules, package, grades, found)
+    }
 }
 
 spec fn is_sound(

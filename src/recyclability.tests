@@ -49,6 +49,18 @@ test "the substitutions are all those that raise a grade in the model, with the 
   })
 }
 
+// The proof of this leaves out that the new design is accepted.
+test "a member who makes a suggested substitution gets the grades that it promised" (seed: u16) {
+  for_worlds(seed, (rules, design) => {
+    suggestions = assess(rules, design).substitutions
+    for (change, changed) in redesigns(rules, design) {
+      suggested = suggestions.first_where(found => found.change == change) else continue
+      grades = Map.of(assess(rules, changed).districts, result => (result.district, result.grade))
+      for moved in suggested.raises + suggested.lowers { expect grades[moved.district] == moved.to }
+    }
+  })
+}
+
 // Every design that a member could get by making one of the changes on offer.
 fn redesigns(rules: Rules, design: Design) -> List<(Change, Design)> {
   var found = List<(Change, Design)>()

@@ -61,6 +61,13 @@ pub type Rules { pub readonly tables: Tables }
   claim input.are_distinct(@tables.stages.map(stage => Text(stage.name)))
   claim input.are_distinct(@tables.districts.map(district => Text(district.name)))
   claim input.are_distinct(@tables.grades.map(grade => Text(grade.name)))
+  claim is_best_first(@tables.grades)
+
+spec fn is_best_first(scale: [Grade]) -> Bool {
+  every worse in 0..scale.size {
+    every better in 0..worse { scale[better].from_percent > scale[worse].from_percent }
+  }
+}
 
 pub fn Rules.read(source: [u8]) -> Rules fails Invalid { Rules.new(input.decode<Tables>(source)) }
 
@@ -128,6 +135,8 @@ fn Tables.check_grades(self) {
   }
 
   for index in 1..@grades.size {
+    invariant is_best_first(@grades[..index])
+
     if @grades[index].from_percent >= @grades[index - 1].from_percent {
       fail Invalid {
         place: named("grade", @grades[index].name),

@@ -1,8 +1,9 @@
 // Tries each substitution that the association offers, and keeps those that raise a grade.
-import ./design { Package }
+import ./design { Link, Package, Part }
 import ./input { Grams }
+import ./promises
 import ./recovery { Outcome }
-import ./rules { Rules }
+import ./rules { Grade, Rules }
 
 pub type Change = material(MaterialChange) | method(MethodChange)
 pub data MaterialChange { part: Text, instead_of: Text, material: Text }
@@ -20,14 +21,65 @@ pub data GradeChange { district: Text, from: Text, to: Text, recovered_grams: Gr
 // `outcomes` has the unchanged package's outcome in each district.
 pub fn find(rules: Rules, package: Package, outcomes: [Outcome]) -> List<Substitution> {
   require outcomes.size == rules.tables.districts.size
+  proved require every outcome in outcomes { rules.tables.grades.has(outcome.grade) }
+  claim every substitution in result {
+    was_tried(rules, package, grades_of(outcomes), substitution)
+  }
 
   var found = List<Substitution>()
   each_candidate(rules, package, (change, changed) => {
+    invariant every substitution in found {
+      was_tried(rules, package, grades_of(outcomes), substitution)
+    }
+
     tried = compare(rules, change, changed, outcomes)
+    prove is_change(package, change, changed)
     if not tried.raises.is_empty() { found.push(tried) }
   })
 
   found.sorted_by(substitution => substitution.rank())
+}
+
+pub spec fn grades_of(outcomes: [Outcome]) -> [Text] {
+  outcomes.map(outcome => Text(outcome.grade.name))
+}
+
+// It raises a grade, and its lists come from grading the package with just that change.
+pub spec fn was_tried(rules: Rules, package: Package, grades: [Text], found: Substitution) -> Bool {
+  opaque
+  not found.raises.is_empty() and any changed: Package {
+    is_change(package, found.change, changed)
+      and promises.lists_moves(rules.tables.grades, moves_to(rules, grades, changed), found)
+  }
+}
+
+pub spec fn is_change(package: Package, change: Change, changed: Package) -> Bool {
+  match change {
+    :material(swap) => changed.links == package.links and any position, part in package.parts {
+      part.name == swap.part
+        and part.material == swap.instead_of
+        and changed.parts
+          == package.parts.with_item_at(position, Part { ..part, material: swap.material })
+    }
+    :method(swap) => changed.parts == package.parts and any position, link in package.links {
+      package.parts[link.from].name == swap.part
+        and package.parts[link.to].name == swap.to
+        and link.method == swap.instead_of
+        and changed.links
+          == package.links.with_item_at(position, Link { ..link, method: swap.method })
+    }
+  }
+}
+
+// How each district's grade would move from the one in `grades`, if the package were `changed`.
+pub spec fn moves_to(rules: Rules, grades: [Text], changed: Package) -> [GradeChange] {
+  districts = rules.tables.districts
+  range_list(0, min(districts.size, grades.size)).map(index => GradeChange {
+    district: districts[index].name,
+    from: grades[index],
+    to: recovery.grade_in(rules, districts[index], changed),
+    recovered_grams: recovery.recovered_in(rules, districts[index], changed),
+  })
 }
 
 // The best substitution helps in the most districts, harms in the fewest, and then recovers most.
@@ -44,6 +96,8 @@ fn each_candidate(rules: Rules, package: Package, visit: fn(Change, Package)) {
   }
 
   for position, link in package.links {
+    // An attachment that's listed twice would only repeat its suggestions.
+    if package.links[..position].has(link) { continue }
     for method in alternatives(rules.tables.methods[link.method], link.method) {
       change = MethodChange {
         part: package.parts[link.from].name,
@@ -62,10 +116,21 @@ fn alternatives(offered: [Text], current: Str) -> List<Text> {
 }
 
 fn compare(rules: Rules, change: Change, changed: Package, outcomes: [Outcome]) -> Substitution {
+  spec scale = rules.tables.grades
+  spec moves = moves_to(rules, grades_of(outcomes), changed)
+  proved require outcomes.size == rules.tables.districts.size
+  proved require every outcome in outcomes { scale.has(outcome.grade) }
+  claim result.change == change and promises.lists_moves(scale, moves, result)
+
   var substitution = Substitution { change, raises: [], lowers: [] }
   for index, district in rules.tables.districts {
+    invariant substitution.change == change
+      and promises.lists_moves(scale, moves[..index], substitution)
+
     before = outcomes[index].grade
     after = recovery.evaluate(rules, district, changed)
+    proof better_starts_higher(rules, before, after.grade)
+    proof better_starts_higher(rules, after.grade, before)
     moved = GradeChange {
       district: district.name,
       from: before.name,
@@ -73,6 +138,8 @@ fn compare(rules: Rules, change: Change, changed: Package, outcomes: [Outcome]) 
       recovered_grams: after.recovered,
     }
 
+    prove moved == moves[index]
+    prove moves[..index + 1] == moves[..index] + [moved]
     if after.grade.from_percent > before.from_percent {
       substitution.raises.push(moved)
     } else if after.grade.from_percent < before.from_percent {
@@ -81,4 +148,10 @@ fn compare(rules: Rules, change: Change, changed: Package, outcomes: [Outcome]) 
   }
 
   substitution
+}
+
+proof fn better_starts_higher(rules: Rules, grade: Grade, other: Grade) {
+  require rules.tables.grades.has(grade), rules.tables.grades.has(other)
+  claim promises.is_better(rules.tables.grades, grade.name, other.name)
+    == (grade.from_percent > other.from_percent)
 }

@@ -1,4 +1,4 @@
-import ./design { Design }
+import ./design { Attachment, Design }
 import ./recyclability
 import ./samples
 
@@ -75,4 +75,33 @@ test "of two that help in the same districts, the one that recovers more comes f
   changed = suggested(design)
     .filter_map(found => if found.change is :material(swap) { swap.part } else { none })
   expect changed == ["label", "glue", "bottle", "crate"]
+}
+
+// The proof leaves this out, since the suggestion could mean either attachment.
+test "if an attachment is listed twice, changing either gives the promised grade" {
+  // The wash unscrews the cap, which then sinks and is discarded. Bonded on, it floats with the
+  // jar.
+  rules_json = samples.edited(
+    samples.edited(samples.rules_json, `"screw thread": []`, `"screw thread": ["bond"]`),
+    `"HDPE": 0.95`,
+    `"HDPE": 1.01`,
+  )
+  screwed = Attachment { part: "cap", to: "jar", method: "screw thread" }
+  var design = Design {
+    name: "jar",
+    parts: [samples.part("jar", "PP", 90), samples.part("cap", "HDPE", 10)],
+    attachments: [screwed, screwed],
+  }
+
+  bonded = MethodChange { part: "cap", to: "jar", instead_of: "screw thread", method: "bond" }
+  expect suggested(design, rules_json).filter(found => found.change is :method(_)) == [
+    Substitution {
+      change: :method(bonded),
+      raises: [GradeChange { district: "Ñuñoa", from: "B", to: "A", recovered_grams: 100 }],
+      lowers: [],
+    },
+  ]
+
+  design.attachments[each(0, 1)].method = "bond"
+  expect recyclability.assess(Rules.read(rules_json), design).districts[0].grade == "A"
 }
