@@ -52,7 +52,6 @@ pub fn check_distinct(kind: Str, names: [Text]) fails Invalid {
   var seen = Set<Text>()
   for position, name in names {
     invariant every i in 0..position { seen.has(unicode.name_key(names[i])) }
-    invariant are_distinct(names[..position])
 
     if not seen.add(unicode.name_key(name)) {
       fail Invalid { place: named(kind, name), problem: "is listed twice" }

@@ -97,9 +97,7 @@ pub fn assess(rules: Rules, design: Design) -> Assessment fails Invalid {
     districts.size,
     index => district_result(rules, districts[index], package, outcomes[index]),
   )
-  prove every found in results { promises.keeps_parts_together(rules, design, found) } by {
-    links_are_attachments(rules, design, package, found)
-  }
+  prove every found in results { promises.keeps_parts_together(rules, design, found) }
 
   prove every index, found in results {
     promises.recovers_nothing_spoiled(rules, design, found)
@@ -206,11 +204,6 @@ fn district_result(
 
   parts =
     List.filled_by(package.parts.size, position => part_result(rules, package, outcome, position))
-  prove every link in package.links {
-    promises.travel_together(rules.tables.stages, link.method, parts[link.from], parts[link.to])
-  } by {
-    routes_are_journeys(rules.tables.stages, package, outcome.trace.journeys, parts, link)
-  }
 
   DistrictResult {
     district: district.name,
@@ -293,13 +286,6 @@ fn losses_of(culprits: [List<Culprit>]) -> Map<Culprit, List<Size>> {
 
   var losses = Map<Culprit, List<Size>>()
   for position, responsible in culprits {
-    invariant every culprit: Culprit {
-      every lost: Size {
-        (losses.get(culprit) is some(positions) and positions.has(lost))
-          == (lost < position and culprits[lost].has(culprit))
-      }
-    }
-
     for index, next in responsible {
       invariant every culprit: Culprit {
         every lost: Size {

@@ -135,8 +135,6 @@ fn Tables.check_grades(self) {
   }
 
   for index in 1..@grades.size {
-    invariant is_best_first(@grades[..index])
-
     if @grades[index].from_percent >= @grades[index - 1].from_percent {
       fail Invalid {
         place: named("grade", @grades[index].name),

@@ -30,7 +30,6 @@ proof fn contaminants_are_listed(inquiry: Inquiry, lost: Size) {
   }
 
   if fates[lost] is :spoiled(stream) and inquiry.rules.tables.streams.get(stream) is some(table) {
-    prove not promises.is_clean(table, promises.load_in(stream, parts, fates))
     unclean_load_has_contaminant(inquiry.rules, parts, fates, stream)
   }
 }

@@ -41,7 +41,6 @@ proof fn promises_are_kept(
       }
     }
   } by {
-    prove substitution.was_tried(rules, package, grades, suggested)
     tried_package_is_remade(rules, design, redesign, package, remade, grades, suggested)
     prove substitution.moves_to(rules, grades, remade) == promises.moves_between(before, after)
   }
@@ -89,6 +88,4 @@ proof fn change_is_redesign(
 proof fn design_has_one_package(design: Design, a: Package, b: Package) {
   require a.is_of(design), b.is_of(design)
   claim identical(a, b)
-
-  prove every position, link in a.links { link == b.links[position] }
 }

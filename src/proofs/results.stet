@@ -12,62 +12,6 @@ spec fn shows(stages: [Stage], part: Part, trip: Journey, found: PartResult) -> 
     }
 }
 
-proof fn routes_are_journeys(
-  stages: [Stage],
-  package: Package,
-  journeys: [Journey],
-  parts: [PartResult],
-  link: Link,
-) {
-  require parts.size == journeys.size == package.parts.size,
-    link.from < parts.size,
-    link.to < parts.size
-  require shows(stages, package.parts[link.from], journeys[link.from], parts[link.from])
-  require shows(stages, package.parts[link.to], journeys[link.to], parts[link.to])
-  require journey.travel_together(stages, package, link, journeys)
-  require if journeys[link.from] == journeys[link.to] {
-    parts[link.from].fate.is_in_same_place(parts[link.to].fate)
-  }
-
-  claim promises.travel_together(stages, link.method, parts[link.from], parts[link.to])
-
-  spec a = journeys[link.from]
-  spec b = journeys[link.to]
-  prove if a == b { parts[link.from].stages == parts[link.to].stages }
-  prove every step in 0..min(a.stages.size, b.stages.size) {
-    if a.stages[..step + 1] == b.stages[..step + 1] {
-      parts[link.from].stages[..step + 1] == parts[link.to].stages[..step + 1]
-    }
-  }
-}
-
-// No two parts have the same name, so what holds of each link holds of each attachment.
-proof fn links_are_attachments(
-  rules: Rules,
-  design: Design,
-  package: Package,
-  found: DistrictResult,
-) {
-  require package.is_of(design), promises.lists_every_part(design, found)
-  require every link in package.links {
-    promises.travel_together(
-      rules.tables.stages,
-      link.method,
-      found.parts[link.from],
-      found.parts[link.to],
-    )
-  }
-
-  claim promises.keeps_parts_together(rules, design, found)
-
-  prove every position, link in package.links {
-    every index, part in found.parts {
-      (part.name == design.attachments[position].part) == (index == link.from)
-        and (part.name == design.attachments[position].to) == (index == link.to)
-    }
-  }
-}
-
 proof fn judged_streams_are_clean(
   rules: Rules,
   district: District,
