@@ -11,6 +11,8 @@
   weight of that part.
 - **What does a replacement part weigh?** Here, the same as the part that it replaces, so that a
   grade never rises just because a part got lighter.
+- **Who answers when several labels together hide a bottle from an optical sorter?** Here, just those
+  of the material that it then sees. Another label that hides some of the bottle isn't named.
 
 ## Rules that must always hold
 1. Recovered and discarded weights add up exactly to the package's weight.
@@ -20,6 +22,7 @@
 5. A package never gets a grade whose threshold it misses, even by a milligram.
 6. Every loss names a part that's responsible for it.
 7. A member who makes a suggested substitution gets the grade that was promised.
+8. A part is only said to contaminate a stream that gets too much of its material.
 
 ## Other rules
 - Nobody takes a package apart at home. Each piece goes whole to the district's first service that

@@ -71,28 +71,41 @@ substituted.
 
 ## What's proved, and what's tested
 
-Proved of every assessment that the library returns, in every district:
+Proved of every assessment that `assess` returns, in every district. The claims are on that function,
+and most of their terms are in [src/promises.stet](src/promises.stet).
 
 - Recovered and discarded weights add up exactly to the weight of the design's parts, and the
   recovered weight is that of the parts that are marked as recovered.
+- Two parts that the design attaches take the same service, and the same stages up to one that breaks
+  their attachment or dissolves either. If none does, they end in the same place.
 - No part is marked as recovered unless one of the district's services collects its material.
-- The grade is the first on the scale whose threshold the package reaches, with no rounding.
-
-Proved of the steps that work it out:
-
-- Two attached parts take the same service, and the same stages up to one that breaks their
-  attachment. If none does, they end in the same place. Finding an attachment's parts by their names
-  is only tested.
-- A part is recovered exactly when it reaches a stream that recovers its material, the district
+- A part is recovered exactly when it ends in a stream that recovers its material, the district
   collects that material, and nothing that the package sends there is over the stream's limit.
+- The contaminations are just the materials that are over a stream's limit, with their true weights.
+- The grade is the first on the scale whose threshold the package reaches, with no rounding.
+- Every lost part has one of the package's parts responsible for it, and no recovered part does.
+- A part that's lost to a spoiled stream is blamed on each part there whose material is over that
+  stream's limit. No other part is said to contaminate it.
 
-Only tested:
+Proved of a design's assessment together with its redesign's:
 
-- Which service and route a piece takes, that attachments do break, and which substitutions are
-  suggested with which grades. These are compared with a plain model, on generated rules and designs.
-- That every loss has a responsible part, on the same inputs. Which part it is, on examples.
-- Reading and checking the files, and what the command prints.
+- If a member makes a suggested substitution and has the new design assessed, some grade rises. The
+  grades that rise or fall on the scale are just those that were listed, with the listed grades and
+  weights. This leaves out a change to an attachment that the design lists twice, which is tested.
 
-Overflow and indexes are checked at run time where the compiler can't rule them out. Every
-substitution is tried in every district, so the time grows with the square of the number of parts.
-For 346 districts and the example's materials, 48 parts take under a second, and 200 about six.
+The proofs stop at the library's values, and say nothing of a call that's refused or that panics.
+
+Only tested, against a plain model on generated rules and designs:
+
+- Which service and route a piece takes, and that attachments do break.
+- Which parts are blamed for holding a contaminant on, for sending a piece the wrong way or for not
+  being recovered, and the weight that's put down to each part.
+- That every offered substitution that raises a grade is suggested, no other is, and their order.
+- That a valid design is accepted, including one with a suggested substitution.
+
+Reading the files, what they're refused for and what the command prints are only tested on examples.
+
+Overflow and indexes are checked at run time where the compiler can't rule them out, and so is that
+every journey ends and every package has a grade. Every substitution is tried in every district, so
+the time grows with the square of the number of parts. For 346 districts and the example's materials,
+48 parts take about a second, and 200 from six to fifteen, depending on the machine.
