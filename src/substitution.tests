@@ -105,3 +105,10 @@ test "if an attachment is listed twice, changing either gives the promised grade
   design.attachments[each(0, 1)].method = "bond"
   expect recyclability.assess(Rules.read(rules_json), design).districts[0].grade == "A"
 }
+
+test "an attachment that's listed twice keeps its suggestion" {
+  var design = samples.sleeved_bottle()
+  (part, to) = each(("sleeve", "bottle"), ("bottle", "sleeve"))
+  design.attachments.push(Attachment { part, to, method: "shrink fit" })
+  expect suggested(design) == suggested(samples.sleeved_bottle())
+}
