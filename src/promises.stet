@@ -6,7 +6,7 @@ import ./input { Grams }
 import ./recovery { Contamination, Fate }
 import ./recyclability { Assessment, DistrictResult, PartResult, Responsibility }
 import ./rules { District, Grade, Rules, Stage, Stream }
-import ./substitution { Change, GradeChange, Substitution }
+import ./substitution { Change, GradeChange, MethodChange, Substitution }
 
 pub spec fn lists_every_part(design: Design, found: DistrictResult) -> Bool {
   found.parts.size == design.parts.size and every position, part in design.parts {
@@ -233,17 +233,22 @@ pub spec fn is_redesign(design: Design, change: Change, redesign: Design) -> Boo
           and redesign.parts
             == design.parts.with_item_at(position, Part { ..part, material: swap.material })
       }
-    :method(swap) => {
-      named = Attachment { part: swap.part, to: swap.to, method: swap.instead_of }
-      redesign.parts == design.parts and any position in 0..design.attachments.size {
-        (every other, attachment in design.attachments {
-          (attachment == named) == (other == position)
-        })
-          and redesign.attachments == design.attachments.with_item_at(position, Attachment {
-            ..named,
-            method: swap.method,
-          })
+    :method(swap) => redesign.parts == design.parts
+      and redesign.attachments.size == design.attachments.size
+      and every position, attachment in design.attachments {
+        redesign.attachments[position]
+          == if is_meant(swap, attachment) {
+            Attachment { ..attachment, method: swap.method }
+          } else {
+            attachment
+          }
       }
-    }
   }
+}
+
+// A design may list an attachment more than once, and name either of its parts first.
+spec fn is_meant(swap: MethodChange, attachment: Attachment) -> Bool {
+  attachment.method == swap.instead_of
+    and ((attachment.part == swap.part and attachment.to == swap.to)
+      or (attachment.part == swap.to and attachment.to == swap.part))
 }

@@ -168,6 +168,19 @@ test "the order of the parts and attachments changes no fate and no blame" (seed
   })
 }
 
+test "listing attachments again, either way round, changes nothing" (seed: u16, is_turned: Bool) {
+  for_worlds(seed, (rules, design) => {
+    again = design.attachments.map(joint => if is_turned {
+      Attachment { ..joint, part: joint.to, to: joint.part }
+    } else {
+      joint
+    })
+
+    expect assess(rules, Design { ..design, attachments: design.attachments + again })
+      == assess(rules, design)
+  })
+}
+
 test "the generated worlds reach every fate and every fault" {
   var seen = Set<Text>()
   for seed in 0..1000 {
