@@ -45,7 +45,8 @@
 - Several parts can be blamed for one loss, so the blamed weights may overlap.
 - A substitution changes one part's material, or one attachment's method. It's suggested if it raises
   the grade in any district, and lists those where it lowers it.
-- A substitution is suggested once. If a design lists the same attachment twice, it changes one of them.
+- An attachment that's listed twice, with either part first, is one attachment. A substitution for it
+  is suggested once, and changes every listing.
 - Substitutions are ordered by most districts raised, then fewest lowered, then most weight recovered
   in those that are raised.
 - Printed percentages are rounded down.

@@ -91,7 +91,7 @@ Proved of a design's assessment together with its redesign's:
 
 - If a member makes a suggested substitution and has the new design assessed, some grade rises. The
   grades that rise or fall on the scale are just those that were listed, with the listed grades and
-  weights. This leaves out a change to an attachment that the design lists twice, which is tested.
+  weights.
 
 The proofs stop at the library's values, and say nothing of a call that's refused or that panics.
 

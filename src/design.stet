@@ -22,7 +22,7 @@ pub data Part {
   covers: Text?,
 }
 
-// It makes no difference which of the two parts is named first.
+// It makes no difference which of the two parts is named first, or how often it's listed.
 pub data Attachment { part: Text, to: Text, method: Text }
 
 pub Design is Json
@@ -31,6 +31,11 @@ pub fn Design.read(source: [u8]) -> Design fails Invalid { input.decode<Design>(
 
 // An attachment between the parts at two positions.
 pub data Link { from: Size, to: Size, method: Text }
+
+pub fn Link.is_same_attachment(self, other: Link) -> Bool {
+  @method == other.method
+    and ((@from == other.from and @to == other.to) or (@from == other.to and @to == other.from))
+}
 
 // A design that has been checked. From here on, a part is known by its position in `parts`.
 pub type Package {
@@ -72,8 +77,12 @@ pub fn Package.with_material(take self, position: Size, material: Str) -> Packag
   self
 }
 
-pub fn Package.with_method(take self, position: Size, method: Str) -> Package {
-  @links[position].method = method
+// This changes the attachment everywhere that it's listed.
+pub fn Package.with_method(take self, attachment: Link, method: Str) -> Package {
+  for edit link in @links {
+    if link.is_same_attachment(attachment) { link.method = method }
+  }
+
   self
 }
 

@@ -78,9 +78,14 @@ fn redesigns(rules: Rules, design: Design) -> List<(Change, Design)> {
   }
 
   for index, joint in design.attachments {
+    listings = [joint, Attachment { ..joint, part: joint.to, to: joint.part }]
+    if design.attachments[..index].any(earlier => listings.has(earlier)) { continue }
     for method in rules.tables.methods[joint.method] {
       var changed = copy design
-      changed.attachments[index].method = method
+      for edit other in changed.attachments {
+        if listings.has(other) { other.method = method }
+      }
+
       found.push(
         (
           :method(MethodChange {

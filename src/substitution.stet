@@ -61,12 +61,19 @@ pub spec fn is_change(package: Package, change: Change, changed: Package) -> Boo
         and changed.parts
           == package.parts.with_item_at(position, Part { ..part, material: swap.material })
     }
-    :method(swap) => changed.parts == package.parts and any position, link in package.links {
+    :method(swap) => changed.parts == package.parts and any link in package.links {
       package.parts[link.from].name == swap.part
         and package.parts[link.to].name == swap.to
         and link.method == swap.instead_of
-        and changed.links
-          == package.links.with_item_at(position, Link { ..link, method: swap.method })
+        and changed.links.size == package.links.size
+        and every position, other in package.links {
+          changed.links[position]
+            == if other.is_same_attachment(link) {
+              Link { ..other, method: swap.method }
+            } else {
+              other
+            }
+        }
     }
   }
 }
@@ -97,7 +104,7 @@ fn each_candidate(rules: Rules, package: Package, visit: fn(Change, Package)) {
 
   for position, link in package.links {
     // An attachment that's listed twice would only repeat its suggestions.
-    if package.links[..position].has(link) { continue }
+    if package.links[..position].any(earlier => earlier.is_same_attachment(link)) { continue }
     for method in alternatives(rules.tables.methods[link.method], link.method) {
       change = MethodChange {
         part: package.parts[link.from].name,
@@ -106,7 +113,7 @@ fn each_candidate(rules: Rules, package: Package, visit: fn(Change, Package)) {
         method,
       }
 
-      visit(:method(change), (copy package).with_method(position, method))
+      visit(:method(change), (copy package).with_method(link, method))
     }
   }
 }

@@ -77,8 +77,7 @@ test "of two that help in the same districts, the one that recovers more comes f
   expect changed == ["label", "glue", "bottle", "crate"]
 }
 
-// The proof leaves this out, since the suggestion could mean either attachment.
-test "if an attachment is listed twice, changing either gives the promised grade" {
+test "an attachment that's listed twice is suggested once, and gives the promised grade" {
   // The wash unscrews the cap, which then sinks and is discarded. Bonded on, it floats with the
   // jar.
   rules_json = samples.edited(
@@ -87,10 +86,11 @@ test "if an attachment is listed twice, changing either gives the promised grade
     `"HDPE": 1.01`,
   )
   screwed = Attachment { part: "cap", to: "jar", method: "screw thread" }
+  again = each(screwed, Attachment { ..screwed, part: "jar", to: "cap" })
   var design = Design {
     name: "jar",
     parts: [samples.part("jar", "PP", 90), samples.part("cap", "HDPE", 10)],
-    attachments: [screwed, screwed],
+    attachments: [screwed, again],
   }
 
   bonded = MethodChange { part: "cap", to: "jar", instead_of: "screw thread", method: "bond" }
@@ -102,7 +102,7 @@ test "if an attachment is listed twice, changing either gives the promised grade
     },
   ]
 
-  design.attachments[each(0, 1)].method = "bond"
+  for edit attachment in design.attachments { attachment.method = "bond" }
   expect recyclability.assess(Rules.read(rules_json), design).districts[0].grade == "A"
 }
 
