@@ -41,3 +41,8 @@ test "a weight is never rounded, and never overflows" {
   expect refusal("2.2", "2.2005") == "parts[1].grams: must have at most 3 digits after the point"
   expect refusal("2.2", "9223372036854775.807") == "parts: weigh too much to add up"
 }
+
+test "a bottle can't cover the label that covers it" {
+  expect refusal(`"surface_cm2": 850`, `"surface_cm2": 850, "covers": "label"`)
+    == `part "bottle": can't cover itself, even by way of other parts`
+}
