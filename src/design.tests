@@ -46,3 +46,29 @@ test "a bottle can't cover the label that covers it" {
   expect refusal(`"surface_cm2": 850`, `"surface_cm2": 850, "covers": "label"`)
     == `part "bottle": can't cover itself, even by way of other parts`
 }
+
+const part_names: List<Text> = ["a", "b", "c", "d"]
+
+test "a design is accepted just when its parts could be put on, one after another" {
+  var parts = List<Part>()
+  for name in part_names {
+    covered = each(0..=4)
+    parts.push(Part { ..samples.part(name, "PET", 1), covers: part_names.get(covered) })
+  }
+
+  // A part can go on once the part that it covers is there.
+  var placed = Set<Text>()
+  for _ in parts {
+    for part in parts {
+      if part.covers is some(under) and not placed.has(under) { continue }
+      _ = placed.add(part.name)
+    }
+  }
+
+  design = Design { name: "layers", parts }
+  if placed.size == parts.size {
+    expect samples.checked(design).parts == parts
+  } else {
+    expect samples.checked(design) fails Invalid { .. }
+  }
+}
