@@ -34,6 +34,7 @@
 - A tie for the material that shows most goes to the heavier. A tie in weight goes to the name that
   sorts first.
 - A covering part hides as much of the other as its own surface, while they're in the same piece.
+  Parts that cover each other, directly or in a ring, are refused.
 - A spoiled stream is blamed on its contaminants, and on any unwanted part, such as glue, that still
   ties one to a wanted part, alone or as one of a chain.
 - A part that's sorted the wrong way is blamed on the parts that tipped the test, at the last stage

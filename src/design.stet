@@ -1,4 +1,5 @@
 // A member's description of a package, and the check of it against the association's tables.
+import graph
 import json { Json }
 import ./input { Grams, Invalid, Length, Name, SquareCentimeters, named }
 import ./rules { Rules }
@@ -66,7 +67,8 @@ pub fn Package.new(rules: Rules, design: Design) -> Package fails Invalid {
   claim if succeeds { result.is_of(design) }
 
   input.check_distinct("part", design.parts.map(part => Text(part.name)))
-  for part in design.parts { check_part(rules, design.parts, part) }
+  for part in design.parts { check_part(rules, part) }
+  check_covers(design.parts)
   links = design.attachments.map(attachment => link_of(rules, design.parts, attachment))
   Package { parts: design.parts, links, grams: total_weight(design.parts) }
 }
@@ -86,16 +88,30 @@ pub fn Package.with_method(take self, attachment: Link, method: Str) -> Package 
   self
 }
 
-fn check_part(rules: Rules, parts: [Part], part: Part) {
+fn check_part(rules: Rules, part: Part) {
   place = named("part", part.name)
   if not rules.tables.roles.has(part.role) { fail input.unknown(place, "role", part.role) }
   if not rules.tables.materials.has(part.material) {
     fail input.unknown(place, "material", part.material)
   }
+}
 
-  if part.covers is some(covered) {
+// Parts that covered each other in a ring would all be hidden from an optical sorter.
+fn check_covers(parts: [Part]) {
+  var edges = List<(Int, Int)>()
+  for position, part in parts {
+    covered = part.covers else continue
+    place = named("part", part.name)
     if covered == part.name { fail Invalid { place, problem: "can't cover itself" } }
-    _ = position_of(parts, covered, place)
+    edges.push((position, position_of(parts, covered, place)))
+  }
+
+  layers = graph.Graph.from_edges(parts.size, edges) else panic("each edge joins two of the parts")
+  if layers.cycles().find_where(ring => ring is not none) is some(position) {
+    fail Invalid {
+      place: named("part", parts[position].name),
+      problem: "can't cover itself, even by way of other parts",
+    }
   }
 }
 
