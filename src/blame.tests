@@ -76,6 +76,13 @@ test "a liner that has no outer surface isn't blamed for what the optical sorter
     == [("sleeve", :diverts("optical sorter"))]
 }
 
+test "a seal that's hidden under the cap isn't blamed for what the optical sorter sees" {
+  seal = Part { ..samples.part("seal", "PVC", 0.2), surface_cm2: 10 }
+  var design = with_bonded(samples.sleeved_bottle(), seal, "cap")
+  design.parts[1].covers = "seal"
+  expect blamed("Ñuñoa", design, "bottle") == [("sleeve", :diverts("optical sorter"))]
+}
+
 test "a steel cap that pulls its bottle into the scrap is named" {
   expect blamed("Ñuñoa", samples.bottle_with([("cap", "steel")]), "bottle")
     == [("cap", :diverts("magnet"))]
