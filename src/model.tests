@@ -133,16 +133,12 @@ fn most_visible(piece: [Part]) -> Text {
 }
 
 fn showing(piece: [Part], material: Str) -> Int {
-  piece
-    .filter(part => part.material == material)
-    .sum(
-      part => max(
-        0,
-        part.surface_cm2.units - piece
-          .filter(over => over.covers == Text(part.name))
-          .sum(over => over.surface_cm2.units),
-      )
-    )
+  piece.filter(part => part.material == material).sum(part => uncovered(piece, part))
+}
+
+fn uncovered(piece: [Part], part: Part) -> Int {
+  covers = piece.filter(over => over.covers == Text(part.name))
+  max(0, part.surface_cm2.units - covers.sum(over => over.surface_cm2.units))
 }
 
 fn excesses(tables: Tables, endings: [Ending]) -> List<Contamination> {
@@ -266,10 +262,10 @@ fn missorters(tables: Tables, district: District, part: Part, piece: Piece) -> L
   [(part.name, :unrecovered)]
 }
 
-fn tips(tables: Tables, test: Test, piece: [Part], part: Part) -> Bool {
+pub fn tips(tables: Tables, test: Test, piece: [Part], part: Part) -> Bool {
   match test {
     :made_of(_) => panic("a piece passes this just when a part of its main material does")
-    :looks_like(_) => part.material == most_visible(piece) and part.surface_cm2 > 0
+    :looks_like(_) => part.material == most_visible(piece) and uncovered(piece, part) > 0
     :contains(materials) => materials.has(part.material)
     :floats_in(liquid) => (tables.materials[part.material] < liquid) == passes(tables, test, piece)
     :smaller_than(hole) => part.size_mm >= hole
