@@ -40,8 +40,8 @@
 - A part that's sorted the wrong way is blamed on the parts that tipped the test, at the last stage
   from which it would have been recovered alone. That's only so if it was of the piece's main
   material. Otherwise it answers for itself.
-- The parts that tip a test of looks are those of the material that shows most, unless they have no
-  outer surface. For any other test, they're those that would get the piece's answer on their own.
+- The parts that tip a test of looks are those of the material that shows most, unless nothing of
+  them shows. For any other test, they're those that would get the piece's answer on their own.
 - A piece that's left behind or discarded whole is blamed as its heaviest part of the main material is.
 - Several parts can be blamed for one loss, so the blamed weights may overlap.
 - A substitution changes one part's material, or one attachment's method. It's suggested if it raises

@@ -26,8 +26,11 @@ pub fn passes(rules: Rules, test: Test, piece: [Part]) -> Bool {
 pub fn deciding_parts(rules: Rules, test: Test, piece: [Part]) -> List<Size> {
   match test {
     :made_of(_) => parts_made_of(piece, main_material(piece))
-    :looks_like(_) => parts_made_of(piece, visible_material(piece))
-      .filter(position => piece[position].surface_cm2 > 0)
+    :looks_like(_) => {
+      showing = uncovered_areas(piece)
+      parts_made_of(piece, visible_material(piece))
+        .filter(position => showing[piece[position].name] > 0)
+    }
     :contains(_) | :floats_in(_) | :smaller_than(_) => {
       answer = passes(rules, test, piece)
       positions_where(piece.size, position => passes(rules, test, [piece[position]]) == answer)
@@ -46,7 +49,8 @@ pub fn main_material(piece: [Part]) -> Text {
     else panic("a piece has a part")
 }
 
-fn visible_material(piece: [Part]) -> Text {
+// How much of each part's surface shows, by the part's name.
+fn uncovered_areas(piece: [Part]) -> Map<Text, i128> {
   var showing = Map.of(piece, part => (Text(part.name), i128(part.surface_cm2.units)))
   for part in piece {
     if part.covers is some(name) and edit showing.get(name) is some(covered) {
@@ -54,6 +58,11 @@ fn visible_material(piece: [Part]) -> Text {
     }
   }
 
+  showing
+}
+
+fn visible_material(piece: [Part]) -> Text {
+  showing = uncovered_areas(piece)
   var areas = Map<Text, i128>()
   for part in piece { areas.get_or_insert(part.material, 0) += showing[part.name] }
   weights = weights_by_material(piece)
