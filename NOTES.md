@@ -11,8 +11,19 @@
   weight of that part.
 - **What does a replacement part weigh?** Here, the same as the part that it replaces, so that a
   grade never rises just because a part got lighter.
-- **Who answers when several labels together hide a bottle from an optical sorter?** Here, just those
-  of the material that it then sees. Another label that hides some of the bottle isn't named.
+- **Who answers when a label hides a bottle from an optical sorter?** Here, just the parts that show
+  the material that it then sees. So a PP cap is named along with a PP sleeve. And if a paper label
+  hides so much of a tub that its PP lid shows most, the lid is named and the label isn't. The
+  alternative is to name every part that hides the body.
+- **Should a cap that outweighs its bottle be named for carrying it off?** Here a 9 g steel cap is
+  blamed for pulling a 10 g PET bottle into the scrap, but a 12 g one isn't: the bottle is then the
+  misfit, and answers for itself. The alternative is to tell the body by its role, and not its weight.
+- **Should a part that covers another have to be attached to it?** Here it needn't be, as with a loose
+  carton. So a member who forgets the example sleeve's attachment gets a B for an F, with no warning.
+- **Can a part cover several others?** Here it covers one. A sleeve that's said to cover a small
+  label hides none of the bottle around it, and a multipack's film hides just one bottle.
+- **Does a 50 mm part fall through a 50 mm screen?** Here it doesn't, so it's sorted and may get an A.
+  If it did, the example rules would discard it.
 
 ## Rules that must always hold
 1. Recovered and discarded weights add up exactly to the package's weight.

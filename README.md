@@ -64,8 +64,9 @@ A *piece* is a set of parts that are still attached. A destination is `{"stage":
 ## A member's design
 
 Each of the `parts` has a `name`, a `role`, a `material`, its `grams` (to the milligram), its
-`size_mm` (the smallest hole that it would fall through) and its outer `surface_cm2`. A label can
-name the part that it `covers`. Each of the `attachments` joins a `part` `to` another by a `method`.
+`size_mm` (it falls through any hole that's larger) and its outer `surface_cm2`. A label can name the
+part that it `covers`, but that doesn't attach it. Each of the `attachments` joins a `part` `to`
+another by a `method`.
 Describe glue as a part that's attached to both sides, so that it can dissolve, contaminate and be
 substituted.
 
@@ -83,7 +84,8 @@ and most of their terms are in [src/promises.stet](src/promises.stet).
   collects that material, and nothing that the package sends there is over the stream's limit.
 - The contaminations are just the materials that are over a stream's limit, with their true weights.
 - The grade is the first on the scale whose threshold the package reaches, with no rounding.
-- Every lost part has one of the package's parts responsible for it, and no recovered part does.
+- Every lost part is blamed on at least one of the package's parts, and no recovered part is listed
+  as lost.
 - A part that's lost to a spoiled stream is blamed on each part there whose material is over that
   stream's limit. No other part is said to contaminate it.
 
@@ -94,14 +96,17 @@ Proved of a design's assessment together with its redesign's:
   weights.
 
 The proofs stop at the library's values, and say nothing of a call that's refused or that panics.
+They show that a grade is right for where the parts ended. That each piece ends in the right place is
+only tested.
 
-Only tested, against a plain model on generated rules and designs:
+Only tested, on generated rules and designs, and mostly against a plain model:
 
 - Which service and route a piece takes, and that attachments do break.
 - Which parts are blamed for holding a contaminant on, for sending a piece the wrong way or for not
   being recovered, and the weight that's put down to each part.
 - That every offered substitution that raises a grade is suggested, no other is, and their order.
 - That a valid design is accepted, including one with a suggested substitution.
+- That listing an attachment twice changes nothing.
 
 Reading the files, what they're refused for and what the command prints are only tested on examples.
 

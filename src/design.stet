@@ -15,7 +15,7 @@ pub data Part {
   role: Text,
   material: Text,
   grams: Weight,
-  // The smallest hole that the part would fall through.
+  // The part falls through any hole that's larger than this.
   size_mm: Length,
   // The outer surface, including any that other parts cover.
   surface_cm2: Area,
