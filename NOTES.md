@@ -1,29 +1,15 @@
 # Notes
 
 ## Open questions
-- **The real tables weren't given.** The association's stages, limits, services and grade scale are
-  all input. Those in example/ are made up for illustration, and shouldn't be used to advise anyone.
-- **Is contamination judged on one package, or on a whole bale?** Here it's one package: a
-  contaminant's share is taken of what this package sends to the stream. That is stricter than a
-  plant, where other packages dilute it.
 - **Should a package be marked down for spoiling other people's material?** Here the grade only
   counts its own weight. A contaminant that reaches a stream alone is reported, and costs just the
   weight of that part.
-- **What does a replacement part weigh?** Here, the same as the part that it replaces, so that a
-  grade never rises just because a part got lighter.
 - **Who answers when a label hides a bottle from an optical sorter?** Here, just the parts that show
   the material that it then sees. So a PP cap is named along with a PP sleeve. And if a paper label
   hides so much of a tub that its PP lid shows most, the lid is named and the label isn't. The
   alternative is to name every part that hides the body.
-- **Should a cap that outweighs its bottle be named for carrying it off?** Here a 9 g steel cap is
-  blamed for pulling a 10 g PET bottle into the scrap, but a 12 g one isn't: the bottle is then the
-  misfit, and answers for itself. The alternative is to tell the body by its role, and not its weight.
 - **Should a part that covers another have to be attached to it?** Here it needn't be, as with a loose
   carton. So a member who forgets the example sleeve's attachment gets a B for an F, with no warning.
-- **Can a part cover several others?** Here it covers one. A sleeve that's said to cover a small
-  label hides none of the bottle around it, and a multipack's film hides just one bottle.
-- **Does a 50 mm part fall through a 50 mm screen?** Here it doesn't, so it's sorted and may get an A.
-  If it did, the example rules would discard it.
 
 ## Rules that must always hold
 1. Recovered and discarded weights add up exactly to the package's weight.
@@ -36,27 +22,38 @@
 8. A part is only said to contaminate a stream that gets too much of its material.
 
 ## Other rules
+- The association's stages, limits, services and grade scale are all input. Those in example/ are
+  made up, and shouldn't be used to advise anyone.
 - Nobody takes a package apart at home. Each piece goes whole to the district's first service that
   collects its main material, and is left behind if there's none. Sorting by hand is a stage.
 - A district collects a material if any of its services does, even one that the part didn't take.
 - A part is never split: all of it is recovered, or none.
 - A wanted part that's still attached to a tolerated one is recovered. The tolerated one is discarded.
+- Contamination is judged on one package: a contaminant's share is taken of what this package sends
+  to the stream. That is stricter than a plant, where other packages dilute it.
 - Each tolerated material has its own limit, and exactly the limit is allowed.
+- A 50 mm part doesn't fall through a 50 mm screen.
 - A tie for the material that shows most goes to the heavier. A tie in weight goes to the name that
   sorts first.
 - A covering part hides as much of the other as its own surface, while they're in the same piece.
   Parts that cover each other, directly or in a ring, are refused.
+- A part covers one other at most. So a sleeve that's said to cover a small label hides none of the
+  bottle around it, and a multipack's film hides just one bottle.
 - A spoiled stream is blamed on its contaminants, and on any unwanted part, such as glue, that still
   ties one to a wanted part, alone or as one of a chain.
 - A part that's sorted the wrong way is blamed on the parts that tipped the test, at the last stage
   from which it would have been recovered alone. That's only so if it was of the piece's main
   material. Otherwise it answers for itself.
+- A piece's body is told by weight, and not by role. So a 9 g steel cap is blamed for pulling a 10 g
+  PET bottle into the scrap, but with a 12 g cap the bottle is the misfit, and answers for itself.
 - The parts that tip a test of looks are those of the material that shows most, unless nothing of
   them shows. For any other test, they're those that would get the piece's answer on their own.
 - A piece that's left behind or discarded whole is blamed as its heaviest part of the main material is.
 - Several parts can be blamed for one loss, so the blamed weights may overlap.
 - A substitution changes one part's material, or one attachment's method. It's suggested if it raises
   the grade in any district, and lists those where it lowers it.
+- A replacement part weighs the same as the one that it replaces, so a grade never rises just because
+  a part got lighter.
 - An attachment that's listed twice, with either part first, is one attachment. A substitution for it
   is suggested once, and changes every listing.
 - Substitutions are ordered by most districts raised, then fewest lowered, then most weight recovered
