@@ -91,5 +91,6 @@
     {"name": "B", "from_percent": 80},
     {"name": "C", "from_percent": 50},
     {"name": "F", "from_percent": 0}
-  ]
+  ],
+  "best_grade_if_spoiling": "C"
 }

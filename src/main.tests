@@ -40,6 +40,16 @@ test "a mistake in a file names the file" with scenarios {
   })
 }
 
+test "rules that name a grade that isn't on their scale are refused" with scenarios {
+  with_tool(() => {
+    write_file("odd", samples.rules_json_allowing("D"))
+    expect run_command("odd bottle") == CommandResult {
+      exit_code: 1,
+      stderr: "recyclability: odd: best_grade_if_spoiling: there's no grade \"D\"\n",
+    }
+  })
+}
+
 test "a name can't forge a line of the report" with scenarios {
   with_tool(() => {
     write_file("sly", samples.edited(samples.bottle_json, "1.5 L", `\nPutre: grade A`))

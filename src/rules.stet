@@ -15,6 +15,8 @@ pub data Tables {
   districts: List<District>,
   // The best grade comes first.
   grades: List<Grade>,
+  // The name of the best grade that a package can get in a district where it spoils a stream.
+  best_grade_if_spoiling: Text? = none,
 }
 
 // A stage first breaks attachments and dissolves materials, and then sorts the pieces that are
@@ -141,6 +143,10 @@ fn Tables.check_grades(self) {
         problem: "must start lower than the grade before it",
       }
     }
+  }
+
+  if @best_grade_if_spoiling is some(name) and not @grades.any(grade => grade.name == name) {
+    fail input.unknown("best_grade_if_spoiling", "grade", name)
   }
 }
 

@@ -63,6 +63,16 @@ test "the grades have to fall, and cover every result" {
     == "grades: must end with one that starts from 0 percent"
 }
 
+test "the best grade for a package that spoils a stream is on the scale, or left out" {
+  expect samples.example_rules().tables.best_grade_if_spoiling == "C"
+  expect Rules.read(samples.rules_json_allowing(none)).tables.best_grade_if_spoiling is none
+  unknown = each("D", "c", "")
+  expect Rules.read(samples.rules_json_allowing(unknown)) fails Invalid {
+    place: "best_grade_if_spoiling",
+    problem: "there's no grade \"{unknown}\"",
+  }
+}
+
 test "there has to be a district" {
   expect Rules.new(Tables { ..samples.example_rules().tables, districts: [] }) fails Invalid {
     place: "districts",

@@ -8,6 +8,12 @@ pub const sleeved_json: Str = embed "../example/sleeved-bottle.json"
 
 pub fn example_rules() -> Rules { Rules.read(rules_json) }
 
+// The example rules, with another best grade for a package that spoils a stream, or with none.
+pub fn rules_json_allowing(best: Str?) -> Text {
+  field = if best is some(name) { ", \"best_grade_if_spoiling\": \"{name}\"" } else { "" }
+  edited(rules_json, ",\n  \"best_grade_if_spoiling\": \"C\"", field)
+}
+
 // A PET bottle with a PP cap, and a paper label that's stuck on with hot melt.
 pub fn bottle() -> Design { Design.read(bottle_json) }
 
