@@ -70,6 +70,11 @@ test "a grade isn't reached by rounding" {
   expect grade_of(scale, 949.999, 1000).name == "B"
 }
 
+test "a liner that spoils a stream costs its bottle the A that its weight earns" {
+  bottle = outcome(each("Ñuñoa", "Valdivia"), samples.lined_bottle())
+  expect bottle.recovered == 28 and bottle.grade.name == "C"
+}
+
 test "the heaviest package that can be described is graded" {
   design = bonded([part("tank", "PET", 9_223_372_036_854_775.806), part("tab", "PP", 0.001)])
   expect outcome("Ñuñoa", design).discarded == 0.001

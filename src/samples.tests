@@ -1,5 +1,5 @@
 // Sample input that the tests share.
-import ./design { Design, Package, Part, Weight }
+import ./design { Attachment, Design, Package, Part, Weight }
 import ./rules { District, Rules }
 
 pub const rules_json: Str = embed "../example/rules.json"
@@ -37,6 +37,22 @@ pub fn bottle_with(changes: [(Str, Str)]) -> Design {
 
 // A PET bottle with a PP cap, in a PVC sleeve that hides nearly all of it.
 pub fn sleeved_bottle() -> Design { Design.read(sleeved_json) }
+
+// A PET bottle that's nearly all recovered, though the PVC liner of its cap spoils a stream.
+pub fn lined_bottle() -> Design {
+  Design {
+    name: "lined bottle",
+    parts: [
+      Part { ..part("bottle", "PET", 28), size_mm: 90, surface_cm2: 850 },
+      Part { ..part("cap", "PP", 1.1), role: "cap", size_mm: 28, surface_cm2: 20 },
+      Part { ..part("liner", "PVC", 0.2), role: "liner", size_mm: 26, surface_cm2: 0 },
+    ],
+    attachments: [
+      Attachment { part: "cap", to: "bottle", method: "screw thread" },
+      Attachment { part: "liner", to: "cap", method: "bond" },
+    ],
+  }
+}
 
 // A part that's large enough to get past the example's screen.
 pub fn part(name: Str, material: Str, grams: Weight) -> Part {

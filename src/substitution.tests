@@ -59,6 +59,20 @@ test "recovering more isn't enough, if the grade stays the same" {
   expect suggested(samples.bottle_with([("glue", "wash-off glue")])) == []
 }
 
+test "ending a contamination can raise a grade, even if no more is recovered" {
+  expect suggested(samples.lined_bottle()) == [
+    Substitution {
+      change: :material(MaterialChange { part: "liner", instead_of: "PVC", material: "HDPE" }),
+      raises: [
+        GradeChange { district: "Ñuñoa", from: "C", to: "A", recovered_grams: 29.3 },
+        GradeChange { district: "Valdivia", from: "C", to: "A", recovered_grams: 28 },
+      ],
+      lowers: [],
+    },
+  ]
+  expect suggested(samples.lined_bottle(), samples.rules_json_allowing(each(none, "A"))) == []
+}
+
 test "two changes are never combined" {
   design = samples.bottle_with([("cap", "aluminium"), ("label", "PVC"), ("glue", "wash-off glue")])
   expect suggested(design).all(found => found.change is :material(swap) and swap.part == "bottle")
