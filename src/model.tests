@@ -39,7 +39,10 @@ pub fn expected(tables: Tables, district: District, design: Design) -> Expected 
   earned = tables.grades.filter(
     grade => recovered.units * 10_000 >= milligrams(design.parts) * grade.from_percent.units
   )
-  Expected { parts, contaminations, recovered, grade: earned[0].name }
+  allowed = earned.first_where(
+    grade => not contaminations.is_empty() and tables.best_grade_if_spoiling == Text(grade.name)
+  )
+  Expected { parts, contaminations, recovered, grade: allowed?.name else earned[0].name }
 }
 
 fn endings_of(tables: Tables, district: District, design: Design) -> List<Ending> {

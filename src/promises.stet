@@ -209,6 +209,30 @@ pub spec fn is_better(scale: [Grade], grade: Text, other: Text) -> Bool {
   }
 }
 
+// Some stream gets more of a material than it can take.
+pub spec fn spoils_a_stream(rules: Rules, parts: [Part], fates: [Fate]) -> Bool {
+  opaque
+  any name, stream in rules.tables.streams { not is_clean(stream, load_in(name, parts, fates)) }
+}
+
+// A package that spoils a stream does no better than the association allows for that. One that
+// spoils none gets the grade that its weight earns.
+pub spec fn is_marked_down_fairly(
+  rules: Rules,
+  parts: [Part],
+  total: Grams,
+  found: DistrictResult,
+) -> Bool {
+  scale = rules.tables.grades
+  if spoils_a_stream(rules, parts, fates_in(found)) {
+    if rules.tables.best_grade_if_spoiling is some(best) {
+      found.grade == best or is_better(scale, best, found.grade)
+    }
+  } else {
+    recovery.is_earned(scale, found.grade, found.recovered_grams, total)
+  }
+}
+
 // Of the moves in all the districts, a substitution lists just those that go up or down the scale.
 pub spec fn lists_moves(scale: [Grade], moves: [GradeChange], found: Substitution) -> Bool {
   found.raises == moves.filter(moved => is_better(scale, moved.to, moved.from))

@@ -85,6 +85,12 @@ pub fn assess(rules: Rules, design: Design) -> Assessment fails Invalid {
     }
   }
 
+  claim if succeeds {
+    every found in result.districts {
+      promises.is_marked_down_fairly(rules, design.parts, result.grams, found)
+    }
+  }
+
   // What this means for a member is in `substitution_gives_its_grades`.
   claim if succeeds {
     any package: Package { package.is_of(design) and is_graded(rules, package, result) }

@@ -23,6 +23,7 @@ pub fn world(seed: u32) -> (Rules, Design) {
 
 fn some_tables(edit rng: Rng) -> Tables {
   stage_count = 1 + rng.below(4)
+  grades = some_scale(edit rng)
   Tables {
     materials: Map.of(materials, material => (material, one_of(edit rng, densities))),
     roles: Map.of(["body", "trim"], role => (Text(role), some_of(edit rng, materials, 50))),
@@ -30,7 +31,8 @@ fn some_tables(edit rng: Rng) -> Tables {
     stages: List.filled_by(stage_count, index => some_stage(edit rng, index, stage_count)),
     streams: Map.of(streams, name => (name, some_stream(edit rng))),
     districts: List.filled_by(2, index => some_district(edit rng, index, stage_count)),
-    grades: some_scale(edit rng),
+    grades,
+    best_grade_if_spoiling: grades.get(rng.below(grades.size + 1)).map(grade => Text(grade.name)),
   }
 }
 
