@@ -1,9 +1,6 @@
 # Notes
 
 ## Open questions
-- **Should a package be marked down for spoiling other people's material?** Here the grade only
-  counts its own weight. A contaminant that reaches a stream alone is reported, and costs just the
-  weight of that part.
 - **Who answers when a label hides a bottle from an optical sorter?** Here, just the parts that show
   the material that it then sees. So a PP cap is named along with a PP sleeve. And if a paper label
   hides so much of a tub that its PP lid shows most, the lid is named and the label isn't. The
@@ -20,6 +17,8 @@
 6. Every loss names a part that's responsible for it.
 7. A member who makes a suggested substitution gets the grade that was promised.
 8. A part is only said to contaminate a stream that gets too much of its material.
+9. Where a package spoils a stream, it never gets a better grade than the association allows for that,
+   and no package is marked down where it spoils none.
 
 ## Other rules
 - The association's stages, limits, services and grade scale are all input. Those in example/ are
@@ -31,6 +30,7 @@
 - A wanted part that's still attached to a tolerated one is recovered. The tolerated one is discarded.
 - Contamination is judged on one package: a contaminant's share is taken of what this package sends
   to the stream. That is stricter than a plant, where other packages dilute it.
+- A contaminant spoils its stream, and so can hold a grade down, even if it gets there alone.
 - Each tolerated material has its own limit, and exactly the limit is allowed.
 - A 50 mm part doesn't fall through a 50 mm screen.
 - A tie for the material that shows most goes to the heavier. A tie in weight goes to the name that

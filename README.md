@@ -49,6 +49,7 @@ a `Design` yourself, and pass a `Tables` to `Rules.new`.
 | `stages` | A stage `breaks` some methods and `dissolves` some materials. Each piece that's left then takes the first of the `routes` whose test it passes, or goes to `otherwise` |
 | `streams` | The materials that each stream `recovers`, and the percentage by weight that it `tolerates` of others. More than that, or any of an unlisted material, spoils it |
 | `grades` | The scale, best first. Each starts `from_percent` of the weight recovered, and the last from 0 |
+| `best_grade_if_spoiling` | Optional: the name of a grade. In a district where a package spoils any stream, it gets the worse of this grade and the one that its weight earns. Substitutions go by the grades that result |
 
 A *piece* is a set of parts that are still attached. A destination is `{"stage": NAME}`,
 `{"stream": NAME}` or `"discard"`, and a stage can only lead to one that's listed after it.

@@ -43,6 +43,8 @@ pub data Outcome {
   fates: List<Fate>,
   recovered: Grams,
   discarded: Grams,
+  // The grade that the recovered weight earns, and the one that the package gets.
+  earned: Grade,
   grade: Grade,
 }
 
@@ -74,7 +76,10 @@ pub fn evaluate(rules: Rules, district: District, package: Package) -> Outcome {
         and is_clean(stream, arrivals(name, package.parts, result.trace.journeys)))
   }
 
-  claim is_earned(rules.tables.grades, result.grade.name, result.recovered, package.grams)
+  claim is_earned(rules.tables.grades, result.earned.name, result.recovered, package.grams)
+  claim result.grade.name == result.earned.name
+    or (rules.tables.best_grade_if_spoiling == Text(result.grade.name)
+      and promises.is_better(rules.tables.grades, result.earned.name, result.grade.name))
   claim rules.tables.grades.has(result.grade)
   claim result.keeps_parts_together(rules, package)
   claim result.fates_match_journeys()
@@ -104,8 +109,9 @@ pub fn evaluate(rules: Rules, district: District, package: Package) -> Outcome {
     if fates[position] is :recovered(_) { recovered += part.grams } else { discarded += part.grams }
   }
 
-  grade = grade_of(rules.tables.grades, recovered, package.grams)
-  Outcome { trace, contaminations, fates, recovered, discarded, grade }
+  earned = grade_of(rules.tables.grades, recovered, package.grams)
+  grade = if contaminations.is_empty() { earned } else { grade_if_spoiling(rules, earned) }
+  Outcome { trace, contaminations, fates, recovered, discarded, earned, grade }
 }
 
 // The grade and the recovered weight that `evaluate` gives, for claims that compare two packages.
@@ -272,7 +278,7 @@ pub spec fn is_earned(scale: [Grade], name: Text, recovered: Grams, total: Grams
   }
 }
 
-spec fn reaches(grade: Grade, recovered: Grams, total: Grams) -> Bool {
+pub spec fn reaches(grade: Grade, recovered: Grams, total: Grams) -> Bool {
   recovered.units * 100 * 100 >= total.units * grade.from_percent.units
 }
 
@@ -281,6 +287,14 @@ fn grade_of(scale: [Grade], recovered: Grams, total: Grams) -> Grade {
 
   scale.first_where(grade => compare_share(recovered, total, grade.from_percent) >= 0)
     else panic("the last grade starts from 0")
+}
+
+// The worse of the grade that was earned, and the best that's allowed for spoiling a stream.
+fn grade_if_spoiling(rules: Rules, earned: Grade) -> Grade {
+  name = rules.tables.best_grade_if_spoiling else return earned
+  best = rules.tables.grades.first_where(grade => grade.name == name)
+    else panic("the rules name a grade on their scale")
+  if best.from_percent < earned.from_percent { best } else { earned }
 }
 
 // Positive if `part` is more than that share of `whole`, and negative if it's less. Nothing is

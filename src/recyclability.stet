@@ -180,7 +180,11 @@ spec fn is_sound(
       } else {
         0
       })
-    and recovery.is_earned(rules.tables.grades, found.grade, found.recovered_grams, total)
+    and (any grade in rules.tables.grades {
+      grade.name == found.grade and recovery.reaches(grade, found.recovered_grams, total)
+    })
+    and (recovery.is_earned(rules.tables.grades, found.grade, found.recovered_grams, total)
+      or rules.tables.best_grade_if_spoiling == found.grade)
     and every position, part in parts {
       if found.parts[position].fate is :recovered(_) {
         district.services.any(service => service.collects.has(part.material))
