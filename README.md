@@ -19,6 +19,14 @@ The first prints [example/bottle.txt](example/bottle.txt), which includes:
       Use wash-off glue for glue, instead of hot melt:
         raises Ñuñoa from F to A (96.17%)
 
+Where spoiling a stream lowers a grade, the report gives the grade that the weight earned, and every
+part that's in a stream which gets too much of its material:
+
+    Ñuñoa: grade C, 28 g recovered (95.56%), 1.3 g discarded
+      Held down from A, for spoiling a stream, by liner
+
+In JSON and in the library's result, that district has `"held_down": {"from": "A", "by": ["liner"]}`.
+
 It exits with 0 whatever the grade, 1 for a mistake in a file, 2 for a wrong command line or a file
 that can't be read, and 3 if the output was lost. **The example rules are made up.**
 

@@ -51,6 +51,18 @@ pub fn culprits(
   }
 }
 
+// The parts that are in a stream which gets too much of their material, even if that costs no other
+// part its recovery.
+pub fn all_contaminants(package: Package, outcome: Outcome) -> List<Size> {
+  positions_where(
+    package.parts.size,
+    position => outcome.contaminations.any(
+      found => found.material == package.parts[position].material
+        and outcome.trace.journeys[position].ends_in(found.stream)
+    ),
+  )
+}
+
 // A lost part has a culprit. If it's spoiled, those said to contaminate are its stream's
 // contaminants.
 pub spec fn explains(

@@ -25,6 +25,15 @@ test "the JSON holds the whole assessment" with scenarios {
   })
 }
 
+test "the JSON has held_down just where a grade is held down" with scenarios {
+  with_tool(() => {
+    write_file("lined", json.encode(samples.lined_bottle()))
+    printed = json.parse(run_command("rules lined --json").stdout)
+    held = printed.at("districts").items().map(result => result.get("held_down").map(x => x.json()))
+    expect held == [`{"from":"A","by":["liner"]}`, `{"from":"A","by":["liner"]}`, none]
+  })
+}
+
 test "a mistake in a file names the file" with scenarios {
   with_tool(() => {
     write_file("odd", samples.edited(samples.bottle_json, `"PP"`, `"PLA"`))

@@ -4,7 +4,7 @@ import ./blame { Fault }
 import ./design { Attachment, Design, Part }
 import ./input { Grams }
 import ./recovery { Contamination, Fate }
-import ./recyclability { PartResult }
+import ./recyclability { HeldDown, PartResult }
 import ./rules { Destination, District, Stage, Tables, Test }
 
 // The contaminations are in order of stream, and then of material.
@@ -13,6 +13,7 @@ pub data Expected {
   contaminations: List<Contamination>,
   recovered: Grams,
   grade: Text,
+  held_down: HeldDown?,
 }
 
 // A piece on its way, with the attachments that no stage on that way has broken.
@@ -42,7 +43,16 @@ pub fn expected(tables: Tables, district: District, design: Design) -> Expected 
   allowed = earned.first_where(
     grade => not contaminations.is_empty() and tables.best_grade_if_spoiling == Text(grade.name)
   )
-  Expected { parts, contaminations, recovered, grade: allowed?.name else earned[0].name }
+  grade: Text = allowed?.name else earned[0].name
+  by = endings
+    .filter(
+      ending => contaminations.any(
+        found => ending.fate == :recovered(found.stream) and ending.part.material == found.material
+      )
+    )
+    .map(ending => Text(ending.part.name))
+  held_down = if grade == earned[0].name { none } else { HeldDown { from: earned[0].name, by } }
+  Expected { parts, contaminations, recovered, grade, held_down }
 }
 
 fn endings_of(tables: Tables, district: District, design: Design) -> List<Ending> {

@@ -233,6 +233,27 @@ pub spec fn is_marked_down_fairly(
   }
 }
 
+// A grade is only said to be held down if it's the one that's allowed for spoiling, and the weight
+// earned a better one. It's then held down by just the contaminants, in the design's order.
+pub spec fn explains_holding_down(rules: Rules, parts: [Part], found: DistrictResult) -> Bool {
+  fates = fates_in(found)
+  if found.held_down is some(held) {
+    spoils_a_stream(rules, parts, fates)
+      and rules.tables.best_grade_if_spoiling == found.grade
+      and is_better(rules.tables.grades, held.from, found.grade)
+      and held.by == contaminant_names(rules, parts, fates)
+  }
+}
+
+pub spec fn contaminant_names(rules: Rules, parts: [Part], fates: [Fate]) -> [Text] {
+  range_list(0, min(parts.size, fates.size))
+    .filter(
+      position => fates[position].stream() is some(name)
+        and is_contaminant(rules, parts, fates, position, name)
+    )
+    .map(position => Text(parts[position].name))
+}
+
 // Of the moves in all the districts, a substitution lists just those that go up or down the scale.
 pub spec fn lists_moves(scale: [Grade], moves: [GradeChange], found: Substitution) -> Bool {
   found.raises == moves.filter(moved => is_better(scale, moved.to, moved.from))

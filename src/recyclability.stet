@@ -21,6 +21,8 @@ pub data Assessment {
 pub data DistrictResult {
   district: Text,
   grade: Text,
+  // This is none unless spoiling a stream has lowered the grade.
+  held_down: HeldDown?,
   recovered_grams: Grams,
   discarded_grams: Grams,
   parts: List<PartResult>,
@@ -28,6 +30,10 @@ pub data DistrictResult {
   // The costliest comes first.
   responsible: List<Responsibility>,
 }
+
+// The grade that the recovered weight earned, and every part that's in a stream which gets too much
+// of its material, in the design's order.
+pub data HeldDown { from: Text, by: List<Text> }
 
 pub data PartResult {
   name: Text,
@@ -88,6 +94,7 @@ pub fn assess(rules: Rules, design: Design) -> Assessment fails Invalid {
   claim if succeeds {
     every found in result.districts {
       promises.is_marked_down_fairly(rules, design.parts, result.grams, found)
+        and promises.explains_holding_down(rules, design.parts, found)
     }
   }
 
@@ -183,8 +190,12 @@ spec fn is_sound(
     and (any grade in rules.tables.grades {
       grade.name == found.grade and recovery.reaches(grade, found.recovered_grams, total)
     })
-    and (recovery.is_earned(rules.tables.grades, found.grade, found.recovered_grams, total)
-      or rules.tables.best_grade_if_spoiling == found.grade)
+    and recovery.is_earned(
+      rules.tables.grades,
+      found.held_down?.from else found.grade,
+      found.recovered_grams,
+      total,
+    )
     and every position, part in parts {
       if found.parts[position].fate is :recovered(_) {
         district.services.any(service => service.collects.has(part.material))
@@ -218,11 +229,21 @@ fn district_result(
   DistrictResult {
     district: district.name,
     grade: outcome.grade.name,
+    held_down: held_down(package, outcome),
     recovered_grams: outcome.recovered,
     discarded_grams: outcome.discarded,
     parts,
     contaminations: outcome.contaminations,
     responsible: responsibilities(rules, district, package, outcome),
+  }
+}
+
+fn held_down(package: Package, outcome: Outcome) -> HeldDown? {
+  if outcome.grade.name == outcome.earned.name { return none }
+  HeldDown {
+    from: outcome.earned.name,
+    by: blame.all_contaminants(package, outcome)
+      .map(position => Text(package.parts[position].name)),
   }
 }
 

@@ -1,5 +1,6 @@
 import ./design { Attachment }
 import ./model
+import ./samples
 import ./substitution { Change, GradeChange, MaterialChange, MethodChange }
 import ./worlds
 
@@ -25,6 +26,7 @@ test "every service, route, fate, contamination, weight and grade matches the mo
         ),
         recovered: result.recovered_grams,
         grade: result.grade,
+        held_down: result.held_down,
       }
 
       expect result.recovered_grams + result.discarded_grams == design.parts.sum(part => part.grams)
@@ -197,4 +199,30 @@ test "the generated worlds reach every fate and every fault" {
   }
 
   expect seen.size == 7 + 4
+}
+
+// The grade in Ñuñoa, Valdivia and Putre, and what holds each down.
+fn grades_allowing(best: Str?, design: Design) -> List<(Text, HeldDown?)> {
+  assess(Rules.read(samples.rules_json_allowing(best)), design).districts
+    .map(result => (result.grade, result.held_down))
+}
+
+test "a grade is held down only where spoiling a stream lowers it" {
+  by_liner = HeldDown { from: "A", by: ["liner"] }
+  lined = samples.lined_bottle()
+  expect grades_allowing("C", lined) == [("C", by_liner), ("C", by_liner), ("F", none)]
+  expect grades_allowing("F", lined) == [("F", by_liner), ("F", by_liner), ("F", none)]
+  expect grades_allowing(each(none, "A"), lined) == [("A", none), ("A", none), ("F", none)]
+  expect grades_allowing(each("C", "F"), samples.bottle())
+    == [("F", none), ("F", none), ("F", none)]
+}
+
+test "every contaminant holds a grade down, even one that costs no other part its recovery" {
+  // In Valdivia the cap isn't collected, so nothing is lost to the liner or the foil that float
+  // with it. The tag is PVC too, but it's left behind.
+  var design = samples.lined_bottle()
+  design.parts.insert(0, samples.part("foil", "aluminium", 0.001))
+  design.parts.push(samples.part("tag", "PVC", 0.001))
+  design.attachments.push(Attachment { part: "foil", to: "cap", method: "bond" })
+  expect grades_allowing("C", design)[1] == ("C", HeldDown { from: "A", by: ["foil", "liner"] })
 }

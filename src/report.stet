@@ -27,6 +27,10 @@ fn district_lines(assessment: Assessment, result: DistrictResult) -> List<Text> 
     "{result.district}: grade {result.grade}, {recovered}, {weight(result.discarded_grams)} discarded",
   ]
 
+  if result.held_down is some(held) {
+    lines.push("  Held down from {held.from}, for spoiling a stream, by {held.by.join(", ")}")
+  }
+
   rows: List<List<Text>> =
     result.parts.map(part => [part.name, part.material, weight(part.grams), fate_text(part.fate)])
   lines.append(

@@ -42,3 +42,10 @@ test "a share is never printed as a threshold that it misses" {
   expect lines(Design { name: "tray", parts })
     .has("Ñuñoa: grade B, 949.999 g recovered (94.99%), 50.001 g discarded")
 }
+
+test "a grade that's held down is printed with the one that its weight earned, and the parts" {
+  expect lines(samples.lined_bottle())[2..4] == [
+    "Ñuñoa: grade C, 28 g recovered (95.56%), 1.3 g discarded",
+    "Held down from A, for spoiling a stream, by liner",
+  ]
+}
