@@ -59,6 +59,23 @@ test "rules that name a grade that isn't on their scale are refused" with scenar
   })
 }
 
+test "a sleeve that covers a bottle has to be attached to it" with scenarios {
+  with_tool(() => {
+    var design = samples.sleeved_bottle()
+    design.attachments.retain(attachment => attachment.part != "sleeve")
+    write_file("loose", json.encode(design))
+    expect run_command("rules loose") == CommandResult {
+      exit_code: 1,
+      stderr: `recyclability: loose: part "sleeve": covers part "bottle", but isn't joined to it. `
+        + "Attach them, or leave out \"covers\"\n",
+    }
+
+    design.parts[2].covers = none
+    write_file("loose", json.encode(design))
+    expect run_command("rules loose").stdout.contains("\nÑuñoa: grade B, 20.5 g recovered")
+  })
+}
+
 test "a name can't forge a line of the report" with scenarios {
   with_tool(() => {
     write_file("sly", samples.edited(samples.bottle_json, "1.5 L", `\nPutre: grade A`))
