@@ -1,3 +1,4 @@
+import ./model
 import ./samples
 
 // Returns the message for the example bottle with one mistake put in it.
@@ -70,5 +71,35 @@ test "a design is accepted just when its parts could be put on, one after anothe
     expect samples.checked(design).parts == parts
   } else {
     expect samples.checked(design) fails Invalid { .. }
+  }
+}
+
+test "a design is accepted just when each part is joined, however indirectly, to what it covers" {
+  var design = Design { name: "layers", parts: [] }
+  for position, name in part_names {
+    earlier = part_names[..position]
+    design.parts.push(Part {
+      ..samples.part(name, "PET", 1),
+      covers: earlier.get(each(0..=position)),
+    })
+
+    for to in earlier {
+      if each(false, true) {
+        design.attachments.push(Attachment { part: name, to, method: "bond" })
+      }
+    }
+  }
+
+  if each(false, true) { design.parts.reverse() }
+  loose = design.parts.first_where(
+    part => part.covers is some(under) and not model.are_joined(design, part.name, under)
+  )
+  if loose is some(part) and part.covers is some(under) {
+    expect samples.checked(design) fails Invalid {
+      place: "part \"{part.name}\"",
+      problem: "covers part \"{under}\", but isn't joined to it. Attach them, or leave out \"covers\"",
+    }
+  } else {
+    expect samples.checked(design).parts == design.parts
   }
 }

@@ -106,6 +106,11 @@ fn stage_named(tables: Tables, name: Str) -> Stage {
   tables.stages.filter(stage => stage.name == name)[0]
 }
 
+pub fn are_joined(design: Design, a: Str, b: Str) -> Bool {
+  pieces(design.parts, design.attachments)
+    .any(piece => piece.any(part => part.name == a) and piece.any(part => part.name == b))
+}
+
 fn pieces(parts: [Part], attachments: [Attachment]) -> List<List<Part>> {
   var found: List<List<Part>> = parts.map(part => [part])
   for attachment in attachments {
