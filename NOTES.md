@@ -5,8 +5,6 @@
   the material that it then sees. So a PP cap is named along with a PP sleeve. And if a paper label
   hides so much of a tub that its PP lid shows most, the lid is named and the label isn't. The
   alternative is to name every part that hides the body.
-- **Should a part that covers another have to be attached to it?** Here it needn't be, as with a loose
-  carton. So a member who forgets the example sleeve's attachment gets a B for an F, with no warning.
 
 ## Rules that must always hold
 1. Recovered and discarded weights add up exactly to the package's weight.

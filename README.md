@@ -74,8 +74,9 @@ A *piece* is a set of parts that are still attached. A destination is `{"stage":
 
 Each of the `parts` has a `name`, a `role`, a `material`, its `grams` (to the milligram), its
 `size_mm` (it falls through any hole that's larger) and its outer `surface_cm2`. A label can name the
-part that it `covers`, but that doesn't attach it. Each of the `attachments` joins a `part` `to`
-another by a `method`.
+part that it `covers`. That doesn't attach it, and the design is refused unless the two are joined,
+directly or through other parts. A loose carton leaves `covers` out. Each of the `attachments` joins
+a `part` `to` another by a `method`.
 Describe glue as a part that's attached to both sides, so that it can dissolve, contaminate and be
 substituted.
 

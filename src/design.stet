@@ -2,6 +2,7 @@
 import graph
 import json { Json }
 import ./input { Grams, Invalid, Length, Name, SquareCentimeters, named }
+import ./journey
 import ./rules { Rules }
 
 pub type Weight = Grams where it > 0, "must be more than 0"
@@ -20,6 +21,7 @@ pub data Part {
   // The outer surface, including any that other parts cover.
   surface_cm2: Area,
   // The part that this one hides with its own surface, as long as they're in the same piece.
+  // The design has to join them, directly or through other parts.
   covers: Text?,
 }
 
@@ -70,6 +72,7 @@ pub fn Package.new(rules: Rules, design: Design) -> Package fails Invalid {
   for part in design.parts { check_part(rules, part) }
   check_covers(design.parts)
   links = design.attachments.map(attachment => link_of(rules, design.parts, attachment))
+  check_covers_are_joined(design.parts, links)
   Package { parts: design.parts, links, grams: total_weight(design.parts) }
 }
 
@@ -111,6 +114,22 @@ fn check_covers(parts: [Part]) {
     fail Invalid {
       place: named("part", parts[position].name),
       problem: "can't cover itself, even by way of other parts",
+    }
+  }
+}
+
+// A sleeve whose attachment was forgotten would be sorted apart from its bottle, and hide nothing.
+fn check_covers_are_joined(parts: [Part], links: [Link]) {
+  pieces = journey.group(parts.size, links)
+  for position, part in parts {
+    covered = part.covers else continue
+    place = named("part", part.name)
+    if pieces[position] != pieces[position_of(parts, covered, place)] {
+      fail Invalid {
+        place,
+        problem: "covers {named("part", covered)}, but isn't joined to it. "
+          + `Attach them, or leave out "covers"`,
+      }
     }
   }
 }

@@ -2,6 +2,7 @@
 import random { Rng }
 import ./design { Area, Attachment, Design, Part, Weight }
 import ./input { Density, Length, Name, Share }
+import ./model
 import ./rules { Destination, District, Grade, Route, Rules, Service, Stage, Stream, Tables, Test }
 
 const materials: List<Text> = ["PET", "PP", "PVC", "gum"]
@@ -119,7 +120,20 @@ fn some_design(edit rng: Rng) -> Design {
     }
   }
 
-  Design { name: "package", parts, attachments }
+  // A part has to be joined to the one that it covers, so a loose one is mended in either way.
+  var design = Design { name: "package", parts, attachments }
+  for index, part in parts {
+    under = part.covers else continue
+    if model.are_joined(design, part.name, under) { continue }
+    if rng.below(2) == 0 {
+      design.parts[index].covers = none
+    } else {
+      method = one_of(edit rng, methods)
+      design.attachments.push(Attachment { part: part.name, to: under, method })
+    }
+  }
+
+  design
 }
 
 fn one_of<T: Copy + Owned>(edit rng: Rng, choices: [T]) -> T { choices[rng.below(choices.size)] }
