@@ -1,5 +1,6 @@
-import ./design { Attachment, Design }
+import ./design { Area, Attachment, Design }
 import ./recovery
+import ./recyclability { Responsibility }
 import ./samples
 
 // Returns the names and faults of the parts that are responsible for the loss of one.
@@ -81,6 +82,68 @@ test "a seal that's hidden under the cap isn't blamed for what the optical sorte
   var design = with_bonded(samples.sleeved_bottle(), seal, "cap")
   design.parts[1].covers = "seal"
   expect blamed("Ñuñoa", design, "bottle") == [("sleeve", :diverts("optical sorter"))]
+}
+
+// Shrinks a label of 1 g onto the design's first part.
+fn with_band(take design: Design, name: Str, material: Str, surface_cm2: Area) -> Design {
+  body = Text(design.parts[0].name)
+  design.parts.push(Part {
+    ..samples.part(name, material, 1),
+    role: "label",
+    surface_cm2,
+    covers: body,
+  })
+
+  design.attachments.push(Attachment { part: name, to: body, method: "shrink fit" })
+  design
+}
+
+test "a label that hides a tub is named, with the lid that then shows most" {
+  tub = Part { ..samples.part("tub", "PET", 15), surface_cm2: 200 }
+  var design = with_band(Design { name: "tub", parts: [tub] }, "label", "paper", 110)
+  design.parts[1].size_mm = 60
+  design.parts.push(Part { ..samples.part("lid", "PP", 5), role: "cap", surface_cm2: 120 })
+  design.attachments.push(Attachment { part: "lid", to: "tub", method: "screw thread" })
+  result = recyclability.assess(samples.example_rules(), design).districts[0]
+  expect result.grade == "F" and result.recovered_grams == 5
+  expect result.responsible == [
+    Responsibility {
+      part: "label",
+      fault: :diverts("optical sorter"),
+      lost_parts: ["tub"],
+      lost_grams: 15,
+    },
+    Responsibility {
+      part: "lid",
+      fault: :diverts("optical sorter"),
+      lost_parts: ["tub"],
+      lost_grams: 15,
+    },
+    Responsibility { part: "label", fault: :unrecovered, lost_parts: ["label"], lost_grams: 1 },
+  ]
+}
+
+// A bottle of 850 cm², with a PVC band at the top and a paper one at the foot.
+fn banded_bottle(top: Area, foot: Area) -> Design {
+  bottle = Design { name: "bottle", parts: samples.bottle().parts[..1] }
+  with_band(with_band(bottle, "top", "PVC", top), "foot", "paper", foot)
+}
+
+test "a second band is named if the bottle would show most without it, or win a tie" {
+  design = each(banded_bottle(350, 300), banded_bottle(425, 100))
+  expect blamed("Ñuñoa", design, each("bottle", "top", "foot"))
+    == [("top", :diverts("optical sorter")), ("foot", :diverts("optical sorter"))]
+}
+
+test "a second band isn't named if the first would hide the bottle anyway" {
+  expect blamed("Ñuñoa", banded_bottle(426, 100), each("bottle", "top", "foot"))
+    == [("top", :diverts("optical sorter"))]
+}
+
+test "labels that only matter together aren't named" {
+  // Without both paper bands the bottle would show 450 cm² to the top's 400, but without one, 350.
+  design = with_band(banded_bottle(400, 100), "neck", "paper", 100)
+  expect blamed("Ñuñoa", design, "bottle") == [("top", :diverts("optical sorter"))]
 }
 
 test "a steel cap that pulls its bottle into the scrap is named" {
