@@ -283,11 +283,18 @@ fn missorters(tables: Tables, district: District, part: Part, piece: Piece) -> L
 pub fn tips(tables: Tables, test: Test, piece: [Part], part: Part) -> Bool {
   match test {
     :made_of(_) => panic("a piece passes this just when a part of its main material does")
-    :looks_like(_) => part.material == most_visible(piece) and uncovered(piece, part) > 0
+    :looks_like(_) => uncovered(piece, part) > 0
+      and (part.material == most_visible(piece) or hides(piece, part, heaviest(piece)))
     :contains(materials) => materials.has(part.material)
     :floats_in(liquid) => (tables.materials[part.material] < liquid) == passes(tables, test, piece)
     :smaller_than(hole) => part.size_mm >= hole
   }
+}
+
+// The part is of another material, and this one would show most if the part had no surface.
+fn hides(piece: [Part], part: Part, material: Str) -> Bool {
+  without = piece.map(other => if other == part { Part { ..other, surface_cm2: 0 } } else { other })
+  part.material != material and most_visible(without) == material
 }
 
 fn weight_of(parts: [Part], material: Str) -> Int {

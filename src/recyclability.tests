@@ -140,20 +140,29 @@ test "every loss has a part responsible for it, and nothing else does" (seed: u1
   })
 }
 
-test "each loss is blamed on the same parts as in the model" (seed: u16) {
-  for_worlds(seed, (rules, design) => {
-    for index, result in assess(rules, design).districts {
-      blames = result.responsible.flat_map(found => found.lost_parts.map(lost => model.Blame {
-        lost,
-        culprit: found.part,
-        fault: found.fault,
-      }))
+fn check_blames(rules: Rules, design: Design) {
+  for index, result in assess(rules, design).districts {
+    blames = result.responsible.flat_map(found => found.lost_parts.map(lost => model.Blame {
+      lost,
+      culprit: found.part,
+      fault: found.fault,
+    }))
 
-      expected = model.blames(rules.tables, rules.tables.districts[index], design)
-      expect blames.sorted_by(found => "{found}") == expected.sorted_by(found => "{found}")
-      expect result.responsible.map(found => -found.lost_grams).is_sorted()
-    }
-  })
+    expected = model.blames(rules.tables, rules.tables.districts[index], design)
+    expect blames.sorted_by(found => "{found}") == expected.sorted_by(found => "{found}")
+    expect result.responsible.map(found => -found.lost_grams).is_sorted()
+  }
+}
+
+test "each loss is blamed on the same parts as in the model" (seed: u16) {
+  for_worlds(seed, (rules, design) => check_blames(rules, design))
+}
+
+test "a layered package's losses are blamed on the same parts as in the model" (seed: u16) {
+  rules = samples.example_rules()
+  for number in 0..worlds_per_seed {
+    check_blames(rules, worlds.layered_design(u32(Int(seed) * worlds_per_seed + number)))
+  }
 }
 
 test "the order of the parts and attachments changes no fate and no blame" (seed: u16) {

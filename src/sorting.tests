@@ -29,7 +29,7 @@ test "just the parts that can be seen decide a piece's looks, however they're la
   for name in ["inner", "middle", "outer"] {
     under = piece.get(each(0..=piece.size))
     piece.push(Part {
-      ..part(name, each("PET", "PVC"), 1),
+      ..part(name, each("PET", "PVC", "paper"), 1),
       surface_cm2: each(0, 10, 20),
       covers: under.map(covered => Text(covered.name)),
     })

@@ -12,6 +12,7 @@ const densities: List<Density> = [0.8, 1, 1.2, 1.5]
 const sizes: List<Length> = [10, 50, 90]
 const weights: List<Weight> = [0.001, 1, 1, 2, 8, 18]
 const areas: List<Area> = [0, 10, 20, 40]
+const body_areas: List<Area> = [40, 50, 60, 80]
 const limits: List<Share> = [0, 10, 50, 100]
 const grade_names: List<Name> = ["A+", "A", "B", "2", "10"]
 const thresholds: List<Share> = [100, 90, 50, 0.01, 0]
@@ -20,6 +21,25 @@ pub fn world(seed: u32) -> (Rules, Design) {
   var rng = random.new(u64(seed))
   rules = Rules.new(some_tables(edit rng)) catch e { panic("{e}") }
   (rules, some_design(edit rng))
+}
+
+// One piece of the example's materials, in which most parts cover another. The worlds seldom have
+// so many layers.
+pub fn layered_design(seed: u32) -> Design {
+  var rng = random.new(u64(seed))
+  parts = List.filled_by(2 + rng.below(5), index => Part {
+    name: "part {index}",
+    role: "liner",
+    material: one_of(edit rng, ["PET", "PP", "PVC", "paper"]),
+    grams: one_of(edit rng, weights),
+    size_mm: 90,
+    surface_cm2: one_of(edit rng, if index == 0 { body_areas } else { areas }),
+    covers: if index > 0 and rng.below(4) > 0 { "part {rng.below(index)}" } else { none },
+  })
+
+  attachments =
+    parts[1..].map(part => Attachment { part: part.name, to: "part 0", method: "shrink fit" })
+  Design { name: "layers", parts, attachments }
 }
 
 fn some_tables(edit rng: Rng) -> Tables {
