@@ -1,10 +1,7 @@
 # Notes
 
 ## Open questions
-- **Who answers when a label hides a bottle from an optical sorter?** Here, just the parts that show
-  the material that it then sees. So a PP cap is named along with a PP sleeve. And if a paper label
-  hides so much of a tub that its PP lid shows most, the lid is named and the label isn't. The
-  alternative is to name every part that hides the body.
+None.
 
 ## Rules that must always hold
 1. Recovered and discarded weights add up exactly to the package's weight.
@@ -17,6 +14,7 @@
 8. A part is only said to contaminate a stream that gets too much of its material.
 9. Where a package spoils a stream, it never gets a better grade than the association allows for that,
    and no package is marked down where it spoils none.
+10. A part of which nothing shows is never blamed for what an optical sorter sees.
 
 ## Other rules
 - The association's stages, limits, services and grade scale are all input. Those in example/ are
@@ -44,8 +42,8 @@
   material. Otherwise it answers for itself.
 - A piece's body is told by weight, and not by role. So a 9 g steel cap is blamed for pulling a 10 g
   PET bottle into the scrap, but with a 12 g cap the bottle is the misfit, and answers for itself.
-- The parts that tip a test of looks are those of the material that shows most, unless nothing of
-  them shows. For any other test, they're those that would get the piece's answer on their own.
+- The parts that tip a test of looks are in README.md. For any other test, they're those that would
+  get the piece's answer on their own.
 - A piece that's left behind or discarded whole is blamed as its heaviest part of the main material is.
 - Several parts can be blamed for one loss, so the blamed weights may overlap.
 - A substitution changes one part's material, or one attachment's method. It's suggested if it raises

@@ -70,6 +70,14 @@ A *piece* is a set of parts that are still attached. A destination is `{"stage":
 | `{"floats_in": DENSITY}` | the whole piece is less dense than that |
 | `{"smaller_than": MM}` | every part is smaller than that |
 
+Where a test of looks sends a part the wrong way, a part of its piece is named for that if something
+of it shows, and either:
+- it's of the material that shows most, or
+- it's of another material than the lost part, whose material would show most if this part's surface
+  alone were 0.
+
+So labels that only matter together, and aren't of the material that shows most, aren't named.
+
 ## A member's design
 
 Each of the `parts` has a `name`, a `role`, a `material`, its `grams` (to the milligram), its

@@ -26,11 +26,7 @@ pub fn passes(rules: Rules, test: Test, piece: [Part]) -> Bool {
 pub fn deciding_parts(rules: Rules, test: Test, piece: [Part]) -> List<Size> {
   match test {
     :made_of(_) => parts_made_of(piece, main_material(piece))
-    :looks_like(_) => {
-      showing = uncovered_areas(piece)
-      parts_made_of(piece, visible_material(piece))
-        .filter(position => showing[piece[position].name] > 0)
-    }
+    :looks_like(_) => parts_deciding_looks(piece)
     :contains(_) | :floats_in(_) | :smaller_than(_) => {
       answer = passes(rules, test, piece)
       positions_where(piece.size, position => passes(rules, test, [piece[position]]) == answer)
@@ -49,26 +45,66 @@ pub fn main_material(piece: [Part]) -> Text {
     else panic("a piece has a part")
 }
 
-// How much of each part's surface shows, by the part's name.
-fn uncovered_areas(piece: [Part]) -> Map<Text, i128> {
-  var showing = Map.of(piece, part => (Text(part.name), i128(part.surface_cm2.units)))
-  for part in piece {
-    if part.covers is some(name) and edit showing.get(name) is some(covered) {
-      covered = max(covered - i128(part.surface_cm2.units), 0)
-    }
-  }
+// Of the parts that show, those of the material that shows most, and each of another material whose
+// surface alone keeps the main material from showing most.
+fn parts_deciding_looks(piece: [Part]) -> List<Size> {
+  covering = covering_areas(piece)
+  areas = areas_by_material(piece, covering)
+  weights = weights_by_material(piece)
+  seen = most_visible(areas, weights)
+  main = main_material(piece)
+  by_name = Map.of_pairs(List.filled_by(piece.size, index => (Text(piece[index].name), index)))
+  positions_where(piece.size, position => {
+    part = piece[position]
+    shown = showing(part, covering.get(part.name) else 0)
+    if shown == 0 { return false }
+    if part.material == seen { return true }
 
-  showing
+    // Without its surface, the part shows nothing, and hides nothing of the one under it.
+    var without = copy areas
+    without[part.material] -= shown
+    if part.covers is some(name) and by_name.get(name) is some(index) {
+      under = piece[index]
+      without[under.material] += showing(under, covering[name] - i128(part.surface_cm2.units))
+        - showing(under, covering[name])
+    }
+
+    part.material != main and most_visible(without, weights) == main
+  })
 }
 
 fn visible_material(piece: [Part]) -> Text {
-  showing = uncovered_areas(piece)
-  var areas = Map<Text, i128>()
-  for part in piece { areas.get_or_insert(part.material, 0) += showing[part.name] }
-  weights = weights_by_material(piece)
+  most_visible(areas_by_material(piece, covering_areas(piece)), weights_by_material(piece))
+}
+
+fn most_visible(areas: Map<Text, i128>, weights: Map<Text, Grams>) -> Text {
   areas.keys().min_by(material => (-areas[material], -weights[material], material[..]))
     else panic("a piece has a part")
 }
+
+// How much of each material shows.
+fn areas_by_material(piece: [Part], covering: Map<Text, i128>) -> Map<Text, i128> {
+  var areas = Map<Text, i128>()
+  for part in piece {
+    areas.get_or_insert(part.material, 0) += showing(part, covering.get(part.name) else 0)
+  }
+
+  areas
+}
+
+// For the name of each part that's covered, the total surface of the parts that cover it.
+fn covering_areas(piece: [Part]) -> Map<Text, i128> {
+  var covering = Map<Text, i128>()
+  for part in piece {
+    if part.covers is some(name) {
+      covering.get_or_insert(name, 0) += i128(part.surface_cm2.units)
+    }
+  }
+
+  covering
+}
+
+fn showing(part: Part, covered: i128) -> i128 { max(i128(part.surface_cm2.units) - covered, 0) }
 
 // A piece floats if it's lighter than the liquid that it displaces. Its volume is kept as an exact
 // fraction, since rounding could tip a piece that's close to the liquid's density.
