@@ -54,6 +54,9 @@ pub fn culprits(
 // The parts that are in a stream which gets too much of their material, even if that costs no other
 // part its recovery.
 pub fn all_contaminants(package: Package, outcome: Outcome) -> List<Size> {
+  proved require outcome.trace.journeys.size == package.parts.size
+  claim result == listed_positions(package, outcome)
+
   positions_where(
     package.parts.size,
     position => outcome.contaminations.any(

@@ -223,6 +223,7 @@ pub spec fn is_marked_down_fairly(
   total: Grams,
   found: DistrictResult,
 ) -> Bool {
+  opaque
   scale = rules.tables.grades
   if spoils_a_stream(rules, parts, fates_in(found)) {
     if rules.tables.best_grade_if_spoiling is some(best) {
@@ -233,9 +234,21 @@ pub spec fn is_marked_down_fairly(
   }
 }
 
+// The package reaches its grade's threshold. Its weight earns that grade, or else the one that it's
+// said to be held down from.
+pub spec fn earns_its_grade(scale: [Grade], total: Grams, found: DistrictResult) -> Bool {
+  opaque
+  recovered = found.recovered_grams
+  recovery.is_earned(scale, found.held_down?.from else found.grade, recovered, total)
+    and any grade in scale {
+      grade.name == found.grade and recovery.reaches(grade, recovered, total)
+    }
+}
+
 // A grade is only said to be held down if it's the one that's allowed for spoiling, and the weight
 // earned a better one. It's then held down by just the contaminants, in the design's order.
 pub spec fn explains_holding_down(rules: Rules, parts: [Part], found: DistrictResult) -> Bool {
+  opaque
   fates = fates_in(found)
   if found.held_down is some(held) {
     spoils_a_stream(rules, parts, fates)

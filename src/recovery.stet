@@ -77,9 +77,7 @@ pub fn evaluate(rules: Rules, district: District, package: Package) -> Outcome {
   }
 
   claim is_earned(rules.tables.grades, result.earned.name, result.recovered, package.grams)
-  claim result.grade.name == result.earned.name
-    or (rules.tables.best_grade_if_spoiling == Text(result.grade.name)
-      and promises.is_better(rules.tables.grades, result.earned.name, result.grade.name))
+  claim result.has_allowed_grade(rules)
   claim rules.tables.grades.has(result.grade)
   claim result.keeps_parts_together(rules, package)
   claim result.fates_match_journeys()
@@ -131,6 +129,20 @@ pub spec fn recovered_in(rules: Rules, district: District, package: Package) -> 
   } else {
     0
   }
+}
+
+// With any contamination, the grade is the worse of the earned one and the rules' best for that.
+pub spec fn Outcome.has_allowed_grade(self, rules: Rules) -> Bool {
+  opaque
+  rules.tables.grades.has(@earned)
+    and if not @contaminations.is_empty() and rules.tables.best_grade_if_spoiling is some(name) {
+      any best in rules.tables.grades {
+        best.name == name
+          and @grade == if best.from_percent < @earned.from_percent { best } else { @earned }
+      }
+    } else {
+      @grade == @earned
+    }
 }
 
 pub spec fn Outcome.keeps_parts_together(self, rules: Rules, package: Package) -> Bool {

@@ -1,5 +1,5 @@
 // The library's entry point. It uses no files or other ports.
-part proofs/results, proofs/redesigns
+part proofs/results, proofs/grades, proofs/redesigns
 
 import json { Json }
 import ./blame { Culprit, Fault }
@@ -55,7 +55,7 @@ pub fn assess(rules: Rules, design: Design) -> Assessment fails Invalid {
     result.grams == design.parts.sum(part => part.grams)
       and result.districts.size == rules.tables.districts.size
       and every index, district in rules.tables.districts {
-        is_sound(rules, district, design.parts, result.grams, result.districts[index])
+        is_sound(district, design.parts, result.grams, result.districts[index])
       }
   }
 
@@ -93,7 +93,8 @@ pub fn assess(rules: Rules, design: Design) -> Assessment fails Invalid {
 
   claim if succeeds {
     every found in result.districts {
-      promises.is_marked_down_fairly(rules, design.parts, result.grams, found)
+      promises.earns_its_grade(rules.tables.grades, result.grams, found)
+        and promises.is_marked_down_fairly(rules, design.parts, result.grams, found)
         and promises.explains_holding_down(rules, design.parts, found)
     }
   }
@@ -171,13 +172,7 @@ spec fn is_graded(rules: Rules, package: Package, assessment: Assessment) -> Boo
     }
 }
 
-spec fn is_sound(
-  rules: Rules,
-  district: District,
-  parts: [Part],
-  total: Grams,
-  found: DistrictResult,
-) -> Bool {
+spec fn is_sound(district: District, parts: [Part], total: Grams, found: DistrictResult) -> Bool {
   found.district == district.name
     and found.parts.size == parts.size
     and found.recovered_grams + found.discarded_grams == total
@@ -187,15 +182,6 @@ spec fn is_sound(
       } else {
         0
       })
-    and (any grade in rules.tables.grades {
-      grade.name == found.grade and recovery.reaches(grade, found.recovered_grams, total)
-    })
-    and recovery.is_earned(
-      rules.tables.grades,
-      found.held_down?.from else found.grade,
-      found.recovered_grams,
-      total,
-    )
     and every position, part in parts {
       if found.parts[position].fate is :recovered(_) {
         district.services.any(service => service.collects.has(part.material))
@@ -213,7 +199,14 @@ fn district_result(
   proved require promises.is_judged(
     rules, district, package.parts, outcome.fates, outcome.contaminations,
   )
+  proved require outcome.has_allowed_grade(rules)
+    and recovery.is_earned(
+      rules.tables.grades, outcome.earned.name, outcome.recovered, package.grams,
+    )
   claim promises.fates_in(result) == outcome.fates
+  claim promises.earns_its_grade(rules.tables.grades, package.grams, result)
+  claim promises.is_marked_down_fairly(rules, package.parts, package.grams, result)
+  claim promises.explains_holding_down(rules, package.parts, result)
   claim every link in package.links {
     promises.travel_together(
       rules.tables.stages,
@@ -226,7 +219,7 @@ fn district_result(
   parts =
     List.filled_by(package.parts.size, position => part_result(rules, package, outcome, position))
 
-  DistrictResult {
+  found = DistrictResult {
     district: district.name,
     grade: outcome.grade.name,
     held_down: held_down(package, outcome),
@@ -236,9 +229,15 @@ fn district_result(
     contaminations: outcome.contaminations,
     responsible: responsibilities(rules, district, package, outcome),
   }
+
+  proof grade_is_fair(rules, district, package, outcome, found)
+  found
 }
 
 fn held_down(package: Package, outcome: Outcome) -> HeldDown? {
+  proved require outcome.trace.journeys.size == package.parts.size
+  claim tells_holding_down(package, outcome, result)
+
   if outcome.grade.name == outcome.earned.name { return none }
   HeldDown {
     from: outcome.earned.name,

@@ -24,6 +24,11 @@ pub fn passes(rules: Rules, test: Test, piece: [Part]) -> Bool {
 
 // Returns the positions in `piece` of the parts that a test's answer comes from.
 pub fn deciding_parts(rules: Rules, test: Test, piece: [Part]) -> List<Size> {
+  // A part of which nothing shows is never blamed for what an optical sorter sees.
+  claim if test is :looks_like(_) {
+    every position in result { position < piece.size and shows(piece, piece[position]) }
+  }
+
   match test {
     :made_of(_) => parts_made_of(piece, main_material(piece))
     :looks_like(_) => parts_deciding_looks(piece)
@@ -32,6 +37,15 @@ pub fn deciding_parts(rules: Rules, test: Test, piece: [Part]) -> List<Size> {
       positions_where(piece.size, position => passes(rules, test, [piece[position]]) == answer)
     }
   }
+}
+
+// The part has more surface than all of the piece's parts that cover it.
+spec fn shows(piece: [Part], part: Part) -> Bool {
+  part.surface_cm2.units > surface_over(piece, part.name)
+}
+
+spec fn surface_over(piece: [Part], name: Text) -> Int {
+  piece.sum(over => if over.covers == name { over.surface_cm2.units } else { 0 })
 }
 
 fn parts_made_of(piece: [Part], material: Str) -> List<Size> {
@@ -94,6 +108,8 @@ fn areas_by_material(piece: [Part], covering: Map<Text, i128>) -> Map<Text, i128
 
 // For the name of each part that's covered, the total surface of the parts that cover it.
 fn covering_areas(piece: [Part]) -> Map<Text, i128> {
+  claim every name: Text { (result.get(name) else 0) == surface_over(piece, name) }
+
   var covering = Map<Text, i128>()
   for part in piece {
     if part.covers is some(name) {

@@ -157,7 +157,7 @@ fn compare(rules: Rules, change: Change, changed: Package, outcomes: [Outcome]) 
   substitution
 }
 
-proof fn better_starts_higher(rules: Rules, grade: Grade, other: Grade) {
+pub proof fn better_starts_higher(rules: Rules, grade: Grade, other: Grade) {
   require rules.tables.grades.has(grade), rules.tables.grades.has(other)
   claim promises.is_better(rules.tables.grades, grade.name, other.name)
     == (grade.from_percent > other.from_percent)

@@ -39,3 +39,11 @@ proof fn unclean_load_has_contaminant(rules: Rules, parts: [Part], fates: [Fate]
     and not promises.is_clean(stream, promises.load_in(name, parts, fates))
   claim any suspect in 0..parts.size { promises.is_contaminant(rules, parts, fates, suspect, name) }
 }
+
+// The parts that end in a stream for which the outcome lists their material as a contamination.
+pub spec fn listed_positions(package: Package, outcome: Outcome) -> [Int] {
+  range_list(0, min(package.parts.size, outcome.trace.journeys.size)).filter(
+    position => outcome.trace.journeys[position].place is :sent(:stream(name))
+      and promises.is_listed(outcome.contaminations, name, package.parts[position].material)
+  )
+}
