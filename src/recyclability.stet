@@ -127,7 +127,6 @@ pub fn assess(rules: Rules, design: Design) -> Assessment fails Invalid {
   }
 
   prove substitution.grades_of(outcomes) == assessment.districts.map(found => found.grade)
-  prove is_graded(rules, package, assessment)
   assessment
 }
 

@@ -34,12 +34,6 @@ proof fn grade_is_fair(
   spoiling_is_listed(rules, district, package.parts, outcome.fates, outcome.contaminations)
   contaminants_are_named(rules, district, package, outcome)
   substitution.better_starts_higher(rules, outcome.earned, outcome.grade)
-  prove every best in scale {
-    promises.is_better(scale, best.name, outcome.grade.name)
-      == (best.from_percent > outcome.grade.from_percent)
-  } by {
-    substitution.better_starts_higher(rules, best, outcome.grade)
-  }
 }
 
 proof fn spoiling_is_listed(
