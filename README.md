@@ -101,7 +101,11 @@ and most of their terms are in [src/promises.stet](src/promises.stet).
 - A part is recovered exactly when it ends in a stream that recovers its material, the district
   collects that material, and nothing that the package sends there is over the stream's limit.
 - The contaminations are just the materials that are over a stream's limit, with their true weights.
-- The grade is the first on the scale whose threshold the package reaches, with no rounding.
+- Where the package spoils no stream, or the rules give no grade for that, its grade is the first on
+  the scale whose threshold it reaches, with no rounding. Otherwise it's the worse of that one and
+  `best_grade_if_spoiling`. It never gets a grade whose threshold it misses.
+- A grade is said to be held down just when that lowered it: from the grade that the weight earned, by
+  just the parts that are in a stream which gets too much of their material, in the design's order.
 - Every lost part is blamed on at least one of the package's parts, and no recovered part is listed
   as lost.
 - A part that's lost to a spoiled stream is blamed on each part there whose material is over that
@@ -112,6 +116,11 @@ Proved of a design's assessment together with its redesign's:
 - If a member makes a suggested substitution and has the new design assessed, some grade rises. The
   grades that rise or fall on the scale are just those that were listed, with the listed grades and
   weights.
+
+Proved of the parts that are picked out of a piece for what a test of looks sees:
+
+- Each has more surface than the parts that cover it, so something of it shows. That this is the
+  right piece, and that just those parts are then blamed, is only tested.
 
 The proofs stop at the library's values, and say nothing of a call that's refused or that panics.
 They show that a grade is right for where the parts ended. That each piece ends in the right place is
@@ -127,6 +136,7 @@ Only tested, on generated rules and designs, and mostly against a plain model:
 - That listing an attachment twice changes nothing.
 
 Reading the files, what they're refused for and what the command prints are only tested on examples.
+For covers that go round in a ring or aren't joined, the examples are the ways to lay out four parts.
 
 Overflow and indexes are checked at run time where the compiler can't rule them out, and so is that
 every journey ends and every package has a grade. Every substitution is tried in every district, so
