@@ -15,6 +15,10 @@ None.
 9. Where a package spoils a stream, it never gets a better grade than the association allows for that,
    and no package is marked down where it spoils none.
 10. A part of which nothing shows is never blamed for what an optical sorter sees.
+11. A member who carries out a plan has a design that's accepted, and gets just the grades that were
+    promised, none lower than before.
+12. Nothing suggests changing a fixed part's material, or leaving out a part that isn't optional.
+13. No allowed plan brings more districts to the aim than the one given, or as many with fewer changes.
 
 ## Other rules
 - The association's stages, limits, services and grade scale are all input. Those in example/ are
@@ -47,13 +51,20 @@ None.
 - A piece that's left behind or discarded whole is blamed as its heaviest part of the main material is.
 - Several parts can be blamed for one loss, so the blamed weights may overlap.
 - A substitution changes one part's material, or one attachment's method. It's suggested if it raises
-  the grade in any district, and lists those where it lowers it.
+  the grade in any district, and lists those where it lowers it. It never changes a fixed part's
+  material, and never leaves a part out.
 - A replacement part weighs the same as the one that it replaces, so a grade never rises just because
   a part got lighter.
 - An attachment that's listed twice, with either part first, is one attachment. A substitution for it
   is suggested once, and changes every listing.
 - Substitutions are ordered by most districts raised, then fewest lowered, then most weight recovered
   in those that are raised.
+- A plan's changes all refer to the design as given. So if two parts are attached in two ways, and a
+  plan turns the first method into the second, a change to the second doesn't also change the first.
+- Parts count as joined through other parts. A plan may leave out one that links two others, if
+  they're still joined some other way.
+- A plan's design has `fixed` and `optional` only where they're true.
+- An aim has to be spelled just as it is on the scale.
 - Printed percentages are rounded down.
 - Unknown fields and names are refused, and so are numbers with too many decimal places. Two parts,
   stages, districts or grades can't have names that differ only in case.
