@@ -23,12 +23,17 @@ pub data Part {
   // The part that this one hides with its own surface, as long as they're in the same piece.
   // The design has to join them, directly or through other parts.
   covers: Text?,
+  // Nothing may suggest another material for it.
+  fixed: Bool = false,
+  // A plan may leave it out.
+  optional: Bool = false,
 }
 
 // It makes no difference which of the two parts is named first, or how often it's listed.
 pub data Attachment { part: Text, to: Text, method: Text }
 
 pub Design is Json
+pub Part is Json { omits_defaults = true }
 
 pub fn Design.read(source: [u8]) -> Design fails Invalid { input.decode<Design>(source) }
 

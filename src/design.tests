@@ -43,6 +43,16 @@ test "a weight is never rounded, and never overflows" {
   expect refusal("2.2", "9223372036854775.807") == "parts: weigh too much to add up"
 }
 
+test "fixed and optional are true or false, and are only written where they're true" {
+  flag = each("fixed", "optional")
+  expect refusal("2.2", "2.2, \"{flag}\": \"yes\"") == "parts[1].{flag}: must be true or false"
+  expect not json.encode(samples.bottle()).contains(flag)
+
+  marked = Design.read(samples.edited(samples.bottle_json, "2.2", "2.2, \"{flag}\": true"))
+  expect (marked.parts[1].fixed, marked.parts[1].optional) == (flag == "fixed", flag == "optional")
+  expect Design.read(json.encode(marked)) == marked
+}
+
 test "a bottle can't cover the label that covers it" {
   expect refusal(`"surface_cm2": 850`, `"surface_cm2": 850, "covers": "label"`)
     == `part "bottle": can't cover itself, even by way of other parts`

@@ -67,6 +67,7 @@ test "a member who makes a suggested substitution gets the grades that it promis
 fn redesigns(rules: Rules, design: Design) -> List<(Change, Design)> {
   var found = List<(Change, Design)>()
   for index, part in design.parts {
+    if part.fixed { continue }
     for material in rules.tables.roles[part.role] {
       var changed = copy design
       changed.parts[index].material = material

@@ -96,6 +96,7 @@ fn Substitution.rank(self) -> (Int, Int, i128) {
 
 fn each_candidate(rules: Rules, package: Package, visit: fn(Change, Package)) {
   for position, part in package.parts {
+    if part.fixed { continue }
     for material in alternatives(rules.tables.roles[part.role], part.material) {
       change = MaterialChange { part: part.name, instead_of: part.material, material }
       visit(:material(change), (copy package).with_material(position, material))

@@ -32,6 +32,21 @@ test "a perforated sleeve comes off before the optical sorter" {
   expect suggested(samples.sleeved_bottle()).map(found => found.change).has(:method(perforated))
 }
 
+test "a fixed part keeps its material, but its attachment may change" {
+  var design = samples.sleeved_bottle()
+  design.parts[2].fixed = true
+  [only] = suggested(design) else panic("just the attachment can change")
+  expect only.change is :method(swap) and swap.method == "perforated shrink fit"
+  expect only.raises[0]
+    == GradeChange { district: "Ñuñoa", from: "F", to: "B", recovered_grams: 20.5 }
+}
+
+test "a single substitution never leaves out an optional part" {
+  var design = samples.lined_bottle()
+  design.parts[2].optional = true
+  expect suggested(design) == suggested(samples.lined_bottle())
+}
+
 test "a substitution that helps in one district says where it does harm" {
   jar = Design { name: "jar", parts: [samples.part("jar", "glass", 200)] }
   [to_pet] = suggested(jar) else panic("only PET helps")

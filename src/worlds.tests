@@ -153,6 +153,11 @@ fn some_design(edit rng: Rng) -> Design {
     }
   }
 
+  for edit part in design.parts {
+    part.fixed = rng.below(5) == 0
+    part.optional = rng.below(3) == 0
+  }
+
   design
 }
 
