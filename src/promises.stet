@@ -282,7 +282,7 @@ pub spec fn moves_between(before: Assessment, after: Assessment) -> [GradeChange
   })
 }
 
-// The member has made this change to one part or attachment, and no other.
+// The member has made this substitution for one part or attachment, and no other.
 pub spec fn is_redesign(design: Design, change: Change, redesign: Design) -> Bool {
   match change {
     :material(swap) => redesign.attachments == design.attachments
@@ -301,6 +301,7 @@ pub spec fn is_redesign(design: Design, change: Change, redesign: Design) -> Boo
             attachment
           }
       }
+    :leave_out(_) => false
   }
 }
 

@@ -92,6 +92,7 @@ fn change_text(change: Change) -> Text {
     :material(swap) => "Use {swap.material} for {swap.part}, instead of {swap.instead_of}"
     :method(swap) =>
       "Attach {swap.part} to {swap.to} by {swap.method}, instead of {swap.instead_of}"
+    :leave_out(omission) => "Leave out {omission.part}"
   }
 }
 

@@ -54,6 +54,16 @@ pub fn lined_bottle() -> Design {
   }
 }
 
+// The design, with the named parts marked as fixed and as optional.
+pub fn marked(take design: Design, fixed: [Str] = [], optional: [Str] = []) -> Design {
+  for edit part in design.parts {
+    part.fixed = fixed.has(part.name)
+    part.optional = optional.has(part.name)
+  }
+
+  design
+}
+
 // A part that's large enough to get past the example's screen.
 pub fn part(name: Str, material: Str, grams: Weight) -> Part {
   Part { name, role: "body", material, grams, size_mm: 100, surface_cm2: 100, covers: none }

@@ -5,9 +5,11 @@ import ./promises
 import ./recovery { Outcome }
 import ./rules { Grade, Rules }
 
-pub type Change = material(MaterialChange) | method(MethodChange)
+// Only a plan leaves a part out.
+pub type Change = material(MaterialChange) | method(MethodChange) | leave_out(Omission)
 pub data MaterialChange { part: Text, instead_of: Text, material: Text }
 pub data MethodChange { part: Text, to: Text, instead_of: Text, method: Text }
+pub data Omission { part: Text }
 
 pub data Substitution {
   change: Change,
@@ -75,6 +77,7 @@ pub spec fn is_change(package: Package, change: Change, changed: Package) -> Boo
             }
         }
     }
+    :leave_out(_) => false
   }
 }
 
@@ -96,27 +99,35 @@ fn Substitution.rank(self) -> (Int, Int, i128) {
 
 fn each_candidate(rules: Rules, package: Package, visit: fn(Change, Package)) {
   for position, part in package.parts {
-    if part.fixed { continue }
-    for material in alternatives(rules.tables.roles[part.role], part.material) {
-      change = MaterialChange { part: part.name, instead_of: part.material, material }
-      visit(:material(change), (copy package).with_material(position, material))
+    for swap in material_changes(rules, part) {
+      visit(:material(swap), (copy package).with_material(position, swap.material))
     }
   }
 
   for position, link in package.links {
-    // An attachment that's listed twice would only repeat its suggestions.
-    if package.links[..position].any(earlier => earlier.is_same_attachment(link)) { continue }
-    for method in alternatives(rules.tables.methods[link.method], link.method) {
-      change = MethodChange {
-        part: package.parts[link.from].name,
-        to: package.parts[link.to].name,
-        instead_of: link.method,
-        method,
-      }
-
-      visit(:method(change), (copy package).with_method(link, method))
+    for swap in method_changes(rules, package, position) {
+      visit(:method(swap), (copy package).with_method(link, swap.method))
     }
   }
+}
+
+// The substitutions that the rules offer for a part, in their order.
+pub fn material_changes(rules: Rules, part: Part) -> List<MaterialChange> {
+  if part.fixed { return [] }
+  alternatives(rules.tables.roles[part.role], part.material)
+    .map(material => MaterialChange { part: part.name, instead_of: part.material, material })
+}
+
+// The same for the attachment at a position. One that's listed twice only has them the first time.
+pub fn method_changes(rules: Rules, package: Package, position: Size) -> List<MethodChange> {
+  link = package.links[position]
+  if package.links[..position].any(earlier => earlier.is_same_attachment(link)) { return [] }
+  alternatives(rules.tables.methods[link.method], link.method).map(method => MethodChange {
+    part: package.parts[link.from].name,
+    to: package.parts[link.to].name,
+    instead_of: link.method,
+    method,
+  })
 }
 
 fn alternatives(offered: [Text], current: Str) -> List<Text> {
