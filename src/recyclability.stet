@@ -6,6 +6,7 @@ import ./blame { Culprit, Fault }
 import ./design { Design, Link, Package, Part }
 import ./input { Grams, Invalid }
 import ./journey { Journey }
+import ./planning { Aim, Plan }
 import ./promises
 import ./recovery { Contamination, Fate, Outcome }
 import ./rules { District, Rules, Stage }
@@ -16,6 +17,8 @@ pub data Assessment {
   grams: Grams,
   districts: List<DistrictResult>,
   substitutions: List<Substitution>,
+  // This is none unless there's an aim.
+  plan: Plan?,
 }
 
 pub data DistrictResult {
@@ -49,8 +52,9 @@ pub data Responsibility { part: Text, fault: Fault, lost_parts: List<Text>, lost
 
 pub Assessment is Json
 
-// Grades a design in every district, in the order that the rules list them.
-pub fn assess(rules: Rules, design: Design) -> Assessment fails Invalid {
+// Grades a design in every district, in the order that the rules list them. With an aim, it also
+// plans the changes that reach it.
+pub fn assess(rules: Rules, design: Design, aim: Aim? = none) -> Assessment fails Invalid {
   claim if succeeds {
     result.grams == design.parts.sum(part => part.grams)
       and result.districts.size == rules.tables.districts.size
@@ -124,6 +128,7 @@ pub fn assess(rules: Rules, design: Design) -> Assessment fails Invalid {
     grams: package.grams,
     districts: results,
     substitutions: substitution.find(rules, package, outcomes),
+    plan: aim.map(wanted => planning.find(rules, design, package, outcomes, wanted)),
   }
 
   prove substitution.grades_of(outcomes) == assessment.districts.map(found => found.grade)

@@ -1,15 +1,4 @@
-import ./samples
-import ./substitution { MaterialChange }
-
-fn swap(part: Str, instead_of: Str, material: Str) -> Change {
-  :material(MaterialChange { part, instead_of, material })
-}
-
-fn refit(instead_of: Str, method: Str) -> Change {
-  :method(MethodChange { part: "sleeve", to: "bottle", instead_of, method })
-}
-
-fn omit(part: Str) -> Change { :leave_out(Omission { part }) }
+import ./samples { omit, refit, recast }
 
 fn can_do_without(design: Design, names: [Str]) -> Bool {
   changes = names.map(name => omit(name))
@@ -19,10 +8,10 @@ fn can_do_without(design: Design, names: [Str]) -> Bool {
 test "changes are offered by part, with leaving out last, and then by attachment" {
   design = samples.marked(samples.sleeved_bottle(), fixed: ["cap"], optional: ["cap", "sleeve"])
   expect offers(samples.example_rules(), samples.checked(design)) == [
-    swap("bottle", "PET", "HDPE"),
+    recast("bottle", "PET", "HDPE"),
     omit("cap"),
-    swap("sleeve", "PVC", "PP"),
-    swap("sleeve", "PVC", "paper"),
+    recast("sleeve", "PVC", "PP"),
+    recast("sleeve", "PVC", "paper"),
     omit("sleeve"),
     refit("shrink fit", "perforated shrink fit"),
   ]
@@ -30,15 +19,21 @@ test "changes are offered by part, with leaving out last, and then by attachment
 
 test "a part or an attachment can't be changed twice" {
   perforate = refit("shrink fit", "perforated shrink fit")
-  expect clash(swap("sleeve", "PVC", "PP"), each(swap("sleeve", "PVC", "paper"), omit("sleeve")))
+  expect clash(
+    recast("sleeve", "PVC", "PP"),
+    each(recast("sleeve", "PVC", "paper"), omit("sleeve")),
+  )
   expect clash(each(refit("shrink fit", "bond"), omit("sleeve"), omit("bottle")), perforate)
-  expect not clash(each(swap("sleeve", "PVC", "PP"), refit("bond", "clip"), omit("cap")), perforate)
+  expect not clash(
+    each(recast("sleeve", "PVC", "PP"), refit("bond", "clip"), omit("cap")),
+    perforate,
+  )
   expect not clash(omit("label"), omit("glue"))
 }
 
 test "a part goes with its attachments, and the rest keep their values and order" {
   bottle = samples.bottle()
-  expect apply(bottle, [swap("cap", "PP", "HDPE"), omit("label")]) == Design {
+  expect apply(bottle, [recast("cap", "PP", "HDPE"), omit("label")]) == Design {
     name: bottle.name,
     parts: [bottle.parts[0], Part { ..bottle.parts[1], material: "HDPE" }, bottle.parts[3]],
     attachments: [bottle.attachments[0], bottle.attachments[2]],

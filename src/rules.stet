@@ -57,6 +57,8 @@ pub fn District.collects(self, material: Str) -> Bool {
   @services.any(service => service.collects.has(material))
 }
 
+pub fn Grade.is_at_least(self, other: Grade) -> Bool { @from_percent >= other.from_percent }
+
 // Tables that have been checked, so every name in them refers to something.
 pub type Rules { pub readonly tables: Tables }
   // A result gives a stage, a district or a grade by its name, which mustn't be ambiguous.

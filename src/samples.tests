@@ -1,6 +1,7 @@
 // Sample input that the tests share.
 import ./design { Attachment, Design, Package, Part, Weight }
 import ./rules { District, Rules }
+import ./substitution { Change, MaterialChange, MethodChange, Omission }
 
 pub const rules_json: Str = embed "../example/rules.json"
 pub const bottle_json: Str = embed "../example/bottle.json"
@@ -68,6 +69,17 @@ pub fn marked(take design: Design, fixed: [Str] = [], optional: [Str] = []) -> D
 pub fn part(name: Str, material: Str, grams: Weight) -> Part {
   Part { name, role: "body", material, grams, size_mm: 100, surface_cm2: 100, covers: none }
 }
+
+pub fn recast(part: Str, instead_of: Str, material: Str) -> Change {
+  :material(MaterialChange { part, instead_of, material })
+}
+
+// Changes how the sleeve is attached to the bottle.
+pub fn refit(instead_of: Str, method: Str) -> Change {
+  :method(MethodChange { part: "sleeve", to: "bottle", instead_of, method })
+}
+
+pub fn omit(part: Str) -> Change { :leave_out(Omission { part }) }
 
 // Changes a sample, and makes sure that the change isn't lost to a later edit of the sample.
 pub fn edited(sample: Str, from: Str, to: Str) -> Text {

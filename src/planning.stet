@@ -1,0 +1,138 @@
+// Finds the fewest changes that bring the most districts to a grade.
+import ./design { Design, Package }
+import ./input { Grams, Invalid }
+import ./recovery { Outcome }
+import ./redesign
+import ./rules { Grade, Rules }
+import ./substitution { Change, GradeChange }
+
+pub const default_max_changes = 3
+const most_changes = 4
+
+pub data Aim { grade: Text, max_changes: Int = default_max_changes }
+
+pub data Plan {
+  aim: Text,
+  // The changed package's weight.
+  grams: Grams,
+  changes: List<Change>,
+  // Every district, even one whose grade stays the same.
+  districts: List<GradeChange>,
+  // The districts that are still below the aim.
+  short: List<Text>,
+  design: Design,
+}
+
+// Returns the grade that's aimed at, unless the aim is one that can't be asked for.
+pub fn Aim.check(self, rules: Rules) -> Grade fails Invalid {
+  if not (1 <= @max_changes <= most_changes) {
+    fail Invalid { place: "max changes", problem: "must be from 1 to {most_changes}" }
+  }
+
+  rules.tables.grades.first_where(grade => grade.name == @grade)
+    else fail input.unknown("aim", "grade", @grade)
+}
+
+// `package` is the design's own, and `outcomes` has its outcome in each district.
+pub fn find(rules: Rules, design: Design, package: Package, outcomes: [Outcome], aim: Aim) -> Plan
+    fails Invalid {
+  search = Search {
+    rules,
+    design,
+    package,
+    before: outcomes.map(outcome => outcome.grade),
+    aim: aim.check(rules),
+    offers: redesign.offers(rules, package),
+  }
+
+  search.plan_of(search.best(aim.max_changes).changes)
+}
+
+type Search {
+  rules: read Rules,
+  design: read Design,
+  package: read Package,
+  // The unchanged package's grade in each district.
+  before: List<Grade>,
+  aim: Grade,
+  offers: List<Change>,
+}
+
+// An allowed plan. The discarded weight is in milligrams, over all the districts.
+data Candidate { changes: List<Change>, at_aim: Int, discarded: i128 }
+
+fn Search.best(self, max_changes: Int) -> Candidate {
+  var best = @candidate([]) else panic("the plan of no changes is allowed")
+  for size in 1..max_changes + 1 {
+    if best.at_aim == @before.size { break }
+
+    // More changes are only worth making for more districts.
+    if @best_adding(size, [], 0) is some(longer) and longer.at_aim > best.at_aim { best = longer }
+  }
+
+  best
+}
+
+// The best plan that adds `count` changes to `chosen`, from the offers at `first` and after it.
+// Changes that don't help alone may help together, so every combination has to be tried.
+fn Search.best_adding(self, count: Size, chosen: [Change], first: Size) -> Candidate? {
+  if count == 0 { return @candidate(chosen) }
+
+  var best: Candidate? = none
+  for position in first..@offers.size {
+    next = @offers[position]
+    if chosen.any(earlier => redesign.clash(earlier, next)) { continue }
+    found = @best_adding(count - 1, chosen + [next], position + 1) else continue
+
+    // A tie goes to the plan with the earlier change, which was found first.
+    if best is some(leader) and leader.rank() <= found.rank() { continue }
+    best = found
+  }
+
+  best
+}
+
+// Of plans with as many changes, the best has the most districts at the aim, and then discards
+// least.
+fn Candidate.rank(self) -> (Int, i128) { (-@at_aim, @discarded) }
+
+// Returns none if the changes aren't allowed.
+fn Search.candidate(self, changes: [Change]) -> Candidate? {
+  changed = try redesign.remake(@rules, @design, @package, changes)
+  var found = Candidate { changes, at_aim: 0, discarded: 0 }
+  for index, district in @rules.tables.districts {
+    after = recovery.evaluate(@rules, district, changed)
+    if not after.grade.is_at_least(@before[index]) { return none }
+    if after.grade.is_at_least(@aim) { found.at_aim += 1 }
+    found.discarded += i128(after.discarded.units)
+  }
+
+  found
+}
+
+fn Search.plan_of(self, changes: [Change]) -> Plan fails Invalid {
+  design = redesign.apply(@design, changes)
+  changed = Package.new(@rules, design)
+  var plan = Plan {
+    aim: @aim.name,
+    grams: changed.grams,
+    changes,
+    districts: [],
+    short: [],
+    design,
+  }
+
+  for index, district in @rules.tables.districts {
+    after = recovery.evaluate(@rules, district, changed)
+    plan.districts.push(GradeChange {
+      district: district.name,
+      from: @before[index].name,
+      to: after.grade.name,
+      recovered_grams: after.recovered,
+    })
+
+    if not after.grade.is_at_least(@aim) { plan.short.push(district.name) }
+  }
+
+  plan
+}

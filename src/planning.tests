@@ -1,0 +1,139 @@
+import ./design { Attachment, Part }
+import ./recyclability
+import ./samples { marked, omit, recast, refit }
+
+fn planned(design: Design, grade: Str, max_changes: Int = 3) -> Plan {
+  recyclability.assess(samples.example_rules(), design, Aim { grade, max_changes }).plan
+    else panic("there's an aim")
+}
+
+// The grades before and after, and the weight recovered, in Ñuñoa and Valdivia. Putre recovers
+// nothing in any of these tests.
+fn Plan.moves(self) -> List<(Text, Text, Grams)> {
+  expect @districts.map(moved => moved.district) == ["Ñuñoa", "Valdivia", "Putre"]
+  expect @districts[2] == GradeChange { district: "Putre", from: "F", to: "F", recovered_grams: 0 }
+  @districts[..2].map(moved => (moved.from, moved.to, moved.recovered_grams))
+}
+
+test "two changes earn an A, though neither helps alone" {
+  design = samples.bottle_with([("cap", "aluminium")])
+  expect recyclability.assess(samples.example_rules(), design).substitutions == []
+
+  plan = planned(design, "A")
+  expect plan.changes
+    == [recast("cap", "aluminium", "PP"), recast("glue", "hot melt", "wash-off glue")]
+  expect plan.aim == "A" and plan.grams == 31.4
+  expect plan.moves() == [("F", "A", 30.2), ("F", "B", 28)]
+  expect plan.short == ["Valdivia", "Putre"]
+  expect plan.design == samples.bottle_with([("glue", "wash-off glue")])
+  expect recyclability.assess(samples.example_rules(), plan.design).districts
+      .map(result => (result.grade, result.recovered_grams))
+    == [("A", 30.2), ("B", 28), ("F", 0)]
+
+  limited = planned(design, "A", max_changes: 1)
+  expect limited.changes == [] and limited.design == design
+  expect limited.short == ["Ñuñoa", "Valdivia", "Putre"]
+}
+
+test "a plan works around the parts that are fixed" {
+  design = samples.bottle_with([("cap", "aluminium")])
+  plan = planned(marked(design, fixed: ["cap"]), "B")
+  expect plan.changes == [recast("bottle", "PET", "HDPE"), recast("label", "paper", "PP")]
+  expect plan.moves() == [("F", "B", 29.1), ("F", "F", 0)]
+  expect planned(marked(design, fixed: ["cap", "bottle"]), "B").changes == []
+}
+
+test "a plan can change an attachment, even that of a fixed part" {
+  perforate = refit("shrink fit", "perforated shrink fit")
+  plan = planned(samples.sleeved_bottle(), "B")
+  expect plan.changes == [recast("sleeve", "PVC", "PP"), perforate]
+  expect plan.moves() == [("F", "A", 22), ("F", "B", 18)]
+  expect plan.short == ["Putre"]
+
+  fixed = planned(marked(samples.sleeved_bottle(), fixed: ["sleeve"]), "B")
+  expect fixed.changes == [perforate]
+  expect fixed.moves()[0] == ("F", "B", 20.5)
+}
+
+test "the glue is only left out together with its label" {
+  var design = samples.bottle()
+  design.parts[3].grams = 0.3
+  expect planned(marked(design, fixed: ["label", "glue"], optional: ["glue"]), "A").changes == []
+
+  plan = planned(marked(design, fixed: ["label", "glue"], optional: ["label", "glue"]), "A")
+  expect plan.changes == [omit("label"), omit("glue")]
+  expect plan.grams == 30.2
+  expect plan.design.parts == design.parts[..2]
+  expect plan.design.attachments == design.attachments[..1]
+  expect plan.moves() == [("F", "A", 30.2), ("F", "B", 28)]
+}
+
+test "of two plans that do as well, the one that discards less is given" {
+  swapped = planned(samples.lined_bottle(), "A")
+  expect swapped.changes == [recast("liner", "PVC", "HDPE")]
+  expect swapped.moves() == [("C", "A", 29.3), ("C", "A", 28)]
+
+  plan = planned(marked(samples.lined_bottle(), optional: ["liner"]), "A")
+  expect plan.changes == [omit("liner")] and plan.grams == 29.1
+  expect plan.moves() == [("C", "A", 29.1), ("C", "A", 28)]
+}
+
+test "of plans that tie on weight, the one with the earlier change is given" {
+  bottle = samples.bottle()
+  label = Part { ..bottle.parts[2], grams: 0.5, surface_cm2: 80 }
+  glue = Part { ..bottle.parts[3], grams: 0.05 }
+  var design = Design {
+    name: "two labels",
+    parts: bottle.parts[..2] + [
+      Part { ..label, name: "front" },
+      Part { ..label, name: "back" },
+      Part { ..glue, name: "spot 1" },
+      Part { ..glue, name: "spot 2" },
+    ],
+    attachments: bottle.attachments[..1],
+  }
+
+  for (part, side) in [("spot 1", "front"), ("spot 2", "back")] {
+    for to in [side, "bottle"] {
+      design.attachments.push(Attachment { part, to, method: "bond" })
+    }
+  }
+
+  plan = planned(design, "A")
+  expect plan.changes
+    == [recast("front", "paper", "PP"), recast("spot 2", "hot melt", "wash-off glue")]
+  expect plan.moves() == [("F", "A", 30.2), ("F", "B", 28)]
+}
+
+test "a substitution that lowers a grade anywhere is no plan" {
+  design = Design {
+    name: "tub",
+    parts: [
+      Part { ..samples.part("tub", "PET", 15), surface_cm2: 200 },
+      Part { ..samples.part("lid", "PP", 5), role: "cap", surface_cm2: 220 },
+    ],
+    attachments: [Attachment { part: "lid", to: "tub", method: "screw thread" }],
+  }
+
+  suggested = recyclability.assess(samples.example_rules(), design).substitutions[0]
+  expect suggested.change == recast("tub", "PET", "HDPE")
+  expect (suggested.raises + suggested.lowers).map(moved => moved.to) == ["A", "F"]
+
+  plan = planned(design, "A")
+  expect plan.changes == [] and plan.short == ["Ñuñoa", "Valdivia", "Putre"]
+  expect plan.moves() == [("F", "F", 5), ("C", "C", 15)]
+}
+
+test "an aim that's met everywhere needs no changes, and with no aim there's no plan" {
+  plan = planned(samples.bottle(), "F", each(1, 4))
+  expect plan.changes == [] and plan.short == []
+  expect recyclability.assess(samples.example_rules(), samples.bottle()).plan is none
+}
+
+test "a grade that isn't on the scale is refused, and so is a limit that isn't from 1 to 4" {
+  expect planned(samples.bottle(), each("D", "a", "")) fails Invalid { place: "aim", .. }
+  expect planned(samples.bottle(), "A", each(-1, 0, 5)) fails Invalid {
+    place: "max changes",
+    problem: "must be from 1 to 4",
+  }
+}
