@@ -1,6 +1,9 @@
+import json
 import ./design { Attachment, Part }
+import ./plan_model
 import ./recyclability
 import ./samples { marked, omit, recast, refit }
+import ./worlds
 
 fn planned(design: Design, grade: Str, max_changes: Int = 3) -> Plan {
   recyclability.assess(samples.example_rules(), design, Aim { grade, max_changes }).plan
@@ -136,4 +139,63 @@ test "a grade that isn't on the scale is refused, and so is a limit that isn't f
     place: "max changes",
     problem: "must be from 1 to 4",
   }
+}
+
+// A world with several districts, and an aim that's above its worst grade if there's one to aim at.
+fn world_with_aim(seed: Int) -> (Rules, Design, Aim) {
+  (rules, design) = worlds.world(u32(seed), district_count: 5)
+  scale = rules.tables.grades
+  grade = scale[seed / 4 % max(scale.size - 1, 1)].name
+  (rules, design, Aim { grade, max_changes: 1 + seed % 4 })
+}
+
+fn for_plans(seed: u16, check: fn(Rules, Design, Aim, Plan)) {
+  // Each limit gets one world.
+  for number in 0..4 {
+    (rules, design, aim) = world_with_aim(Int(seed) * 4 + number)
+    check(rules, design, aim, recyclability.assess(rules, design, aim).plan else panic("no plan"))
+  }
+}
+
+test "the plan is the best of all those that the model allows" (seed: u16) {
+  set_time_limit(120s)
+  for_plans(seed, (rules, design, aim, plan) => {
+    expect plan == plan_model.expected(rules.tables, design, aim)
+  })
+}
+
+test "a member who saves a plan's design gets the grades that it promised, and none lower" (
+  seed: u16,
+) {
+  set_time_limit(120s)
+  for_plans(seed, (rules, design, _, plan) => {
+    before = recyclability.assess(rules, design)
+    after = recyclability.assess(rules, Design.read(json.encode(plan.design)))
+    expect after.grams == plan.grams
+    expect plan.districts.size == after.districts.size
+    for index, result in after.districts {
+      from = before.districts[index].grade
+      expect plan_model.rank(rules.tables, result.grade) <= plan_model.rank(rules.tables, from)
+      expect plan.districts[index] == GradeChange {
+        district: result.district,
+        from,
+        to: result.grade,
+        recovered_grams: result.recovered_grams,
+      }
+    }
+  })
+}
+
+test "the generated worlds have plans of every length, with every kind of change" {
+  set_time_limit(120s)
+  var sizes = Set<Int>(), kinds = Set<Text>()
+  for seed in 0..2000 {
+    (rules, design, aim) = world_with_aim(seed)
+    plan = recyclability.assess(rules, design, aim).plan else panic("there's an aim")
+    sizes.add(plan.changes.size)
+    kinds.extend(plan.changes.map(change => Text("{change}".cut('(').0)))
+    if sizes.size == 5 and kinds.size == 3 { break }
+  }
+
+  expect sizes.size == 5 and kinds.size == 3
 }

@@ -17,9 +17,9 @@ const limits: List<Share> = [0, 10, 50, 100]
 const grade_names: List<Name> = ["A+", "A", "B", "2", "10"]
 const thresholds: List<Share> = [100, 90, 50, 0.01, 0]
 
-pub fn world(seed: u32) -> (Rules, Design) {
+pub fn world(seed: u32, district_count: Size = 2) -> (Rules, Design) {
   var rng = random.new(u64(seed))
-  rules = Rules.new(some_tables(edit rng)) catch e { panic("{e}") }
+  rules = Rules.new(some_tables(edit rng, district_count)) catch e { panic("{e}") }
   (rules, some_design(edit rng))
 }
 
@@ -42,7 +42,7 @@ pub fn layered_design(seed: u32) -> Design {
   Design { name: "layers", parts, attachments }
 }
 
-fn some_tables(edit rng: Rng) -> Tables {
+fn some_tables(edit rng: Rng, district_count: Size) -> Tables {
   stage_count = 1 + rng.below(4)
   grades = some_scale(edit rng)
   Tables {
@@ -51,7 +51,7 @@ fn some_tables(edit rng: Rng) -> Tables {
     methods: Map.of(methods, method => (method, some_of(edit rng, methods, 50))),
     stages: List.filled_by(stage_count, index => some_stage(edit rng, index, stage_count)),
     streams: Map.of(streams, name => (name, some_stream(edit rng))),
-    districts: List.filled_by(2, index => some_district(edit rng, index, stage_count)),
+    districts: List.filled_by(district_count, index => some_district(edit rng, index, stage_count)),
     grades,
     best_grade_if_spoiling: grades.get(rng.below(grades.size + 1)).map(grade => Text(grade.name)),
   }
