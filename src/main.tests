@@ -34,6 +34,79 @@ test "the JSON has held_down just where a grade is held down" with scenarios {
   })
 }
 
+test "an aim adds a plan to the end of the report" with scenarios {
+  with_tool(() => {
+    write_file("capped", samples.edited(samples.bottle_json, `"PP"`, `"aluminium"`))
+    plan = """
+
+      Plan to reach A:
+        Changes, for a package of 31.4 g:
+          Use PP for cap, instead of aluminium
+          Use wash-off glue for glue, instead of hot melt
+        Districts at A or better: 0 of 3 before, 1 of 3 after
+        Raises:
+          Ñuñoa from F to A (96.17%)
+          Valdivia from F to B (89.17%)
+        Still short:
+          Valdivia
+          Putre
+
+      """
+    expect run_command("rules capped --aim A")
+      == CommandResult { stdout: run_command("rules capped").stdout + plan }
+
+    limited = run_command("rules capped --aim A --max-changes 1")
+    expect limited.exit_code == 0
+      and limited.stdout.contains("No changes: no plan within the limit")
+  })
+}
+
+test "the JSON has a plan just if there's an aim, with a design that can be assessed"
+    with scenarios {
+  with_tool(() => {
+    design = samples.marked(samples.lined_bottle(), fixed: ["cap"], optional: ["liner"])
+    write_file("lined", json.encode(design))
+    expect json.parse(run_command("rules lined --json").stdout).root().get("plan") is none
+
+    printed = json.parse(run_command("rules lined --json --aim A").stdout)
+    plan = printed.at("plan")
+    expect plan.entries().map(member => Text(member.name))
+      == ["aim", "grams", "changes", "districts", "short", "design"]
+    expect plan.at("changes").json() == `[{"leave_out":{"part":"liner"}}]`
+    expect plan.at("districts").item(0).json()
+      == `{"district":"Ñuñoa","from":"C","to":"A","recovered_grams":29.100}`
+    expect plan.at("short").json() == `["Putre"]`
+    expect Design.read(plan.at("design").json()).parts == design.parts[..2]
+
+    write_file("planned", plan.at("design").json())
+    expect run_command("rules planned").stdout.contains("\nÑuñoa: grade A, 29.1 g recovered")
+  })
+}
+
+test "a wrong aim is a wrong command line, and a wrong flag is a mistake in a file" with scenarios {
+  with_tool(() => {
+    expect run_command("rules bottle --aim D")
+      == CommandResult { exit_code: 2, stderr: "recyclability: aim: there's no grade \"D\"\n" }
+    for limit in ["0", "5"] {
+      expect run_command("rules bottle --aim A --max-changes {limit}") == CommandResult {
+        exit_code: 2,
+        stderr: "recyclability: max changes: must be from 1 to 4\n",
+      }
+    }
+
+    expect run_command("rules bottle --aim A --max-changes 1.5").exit_code == 2
+    for limit in ["2", "3"] {
+      alone = run_command("rules bottle --max-changes {limit}")
+      expect alone.exit_code == 2 and alone.stderr.contains("--max-changes needs --aim")
+    }
+
+    expect run_command("rules bottle --aim F --max-changes 4").exit_code == 0
+    write_file("odd", samples.edited(samples.bottle_json, "2.2", `2.2, "optional": "yes"`))
+    expect run_command("rules odd").exit_code == 1
+    expect run_command("rules odd --aim A").exit_code == 1
+  })
+}
+
 test "a mistake in a file names the file" with scenarios {
   with_tool(() => {
     write_file("odd", samples.edited(samples.bottle_json, `"PP"`, `"PLA"`))
@@ -92,7 +165,9 @@ test "damaged input is graded or refused, and never crashes" (
   edit damaged = if in_rules { tables } else { bottle }
   index = Int(position) % damaged.size
   if new_byte is some(byte) { damaged[index] = byte } else { damaged.truncate(index) }
-  _ = report.text(recyclability.assess(Rules.read(tables), Design.read(bottle))) catch Invalid(_) {
+  rules = Rules.read(tables) catch _ { return }
+  aim = each(none, Aim { grade: "A" })
+  _ = report.text(rules, recyclability.assess(rules, Design.read(bottle), aim)) catch Invalid(_) {
     ""
   }
 }

@@ -29,8 +29,7 @@ pub fn Aim.check(self, rules: Rules) -> Grade fails Invalid {
     fail Invalid { place: "max changes", problem: "must be from 1 to {most_changes}" }
   }
 
-  rules.tables.grades.first_where(grade => grade.name == @grade)
-    else fail input.unknown("aim", "grade", @grade)
+  rules.grade(@grade) else fail input.unknown("aim", "grade", @grade)
 }
 
 // `package` is the design's own, and `outcomes` has its outcome in each district.

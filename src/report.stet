@@ -2,11 +2,14 @@
 import printf
 import unicode
 import ./input { Grams, Percent }
+import ./planning { Plan }
 import ./recovery { Contamination, Fate }
 import ./recyclability { Assessment, DistrictResult, Responsibility }
+import ./rules { Grade, Rules }
 import ./substitution { Change, GradeChange }
 
-pub fn text(assessment: Assessment) -> Text {
+// `rules` are those that the assessment was made by.
+pub fn text(rules: Rules, assessment: Assessment) -> Text {
   var lines: List<Text> = ["{assessment.package}: {weight(assessment.grams)}"]
   for district in assessment.districts {
     lines.push("")
@@ -15,6 +18,10 @@ pub fn text(assessment: Assessment) -> Text {
 
   lines.push("")
   lines.append(substitution_lines(assessment))
+  if assessment.plan is some(plan) {
+    lines.push("")
+    lines.append(plan_lines(rules, plan))
+  }
 
   // Names come from other people's files, and mustn't be able to forge a line or drive a terminal.
   lines.map(line => printf.replace_control_chars(line) + "\n").join("")
@@ -85,6 +92,38 @@ fn substitution_lines(assessment: Assessment) -> List<Text> {
   }
 
   lines
+}
+
+fn plan_lines(rules: Rules, plan: Plan) -> List<Text> {
+  total = plan.districts.size
+  aim = grade_named(rules, plan.aim)
+  before = plan.districts.count(moved => grade_named(rules, moved.from).is_at_least(aim))
+  after = total - plan.short.size
+  rises = plan.districts.filter(moved => moved.to != moved.from)
+
+  var lines: List<Text> = ["Plan to reach {plan.aim}:"]
+  if not plan.changes.is_empty() {
+    lines.append(
+      section("Changes, for a package of {weight(plan.grams)}", plan.changes.map(change_text))
+    )
+  } else if plan.short.is_empty() {
+    lines.push("  No changes: every district already reaches the aim.")
+  } else {
+    lines.push(
+      "  No changes: no plan within the limit brings another district to the aim without lowering a grade."
+    )
+  }
+
+  lines.push(
+    "  Districts at {plan.aim} or better: {before} of {total} before, {after} of {total} after"
+  )
+  lines.append(section("Raises", rises.map(moved => grade_change_text(moved, plan.grams))))
+  lines.append(section("Still short", plan.short))
+  lines
+}
+
+fn grade_named(rules: Rules, name: Str) -> Grade {
+  rules.grade(name) else panic("the plan was made by these rules")
 }
 
 fn change_text(change: Change) -> Text {

@@ -1,10 +1,12 @@
 // The example bottle's whole report is in main.tests. These have the wordings that it lacks.
 import ./design { Design }
+import ./planning { Aim }
 import ./recyclability
 import ./samples
 
-fn lines(design: Design) -> List<Text> {
-  text(recyclability.assess(samples.example_rules(), design)).lines().map(line => Text(line.trim()))
+fn lines(design: Design, aim: Aim? = none) -> List<Text> {
+  rules = samples.example_rules()
+  text(rules, recyclability.assess(rules, design, aim)).lines().map(line => Text(line.trim()))
 }
 
 test "a piece that's sorted the wrong way, and the attachment to change" {
@@ -47,5 +49,36 @@ test "a grade that's held down is printed with the one that its weight earned, a
   expect lines(samples.lined_bottle())[2..4] == [
     "Ñuñoa: grade C, 28 g recovered (95.56%), 1.3 g discarded",
     "Held down from A, for spoiling a stream, by liner",
+  ]
+}
+
+test "a plan that leaves a part out gives shares of the lighter package" {
+  design = samples.marked(samples.lined_bottle(), optional: ["liner"])
+  expect lines(design, Aim { grade: "B" }).last_items(9) == [
+    "Plan to reach B:",
+    "Changes, for a package of 29.1 g:",
+    "Leave out liner",
+    "Districts at B or better: 0 of 3 before, 2 of 3 after",
+    "Raises:",
+    "Ñuñoa from C to A (100.00%)",
+    "Valdivia from C to A (96.21%)",
+    "Still short:",
+    "Putre",
+  ]
+}
+
+test "a plan of no changes says why" {
+  expect lines(samples.lined_bottle(), Aim { grade: "F" }).last_items(3) == [
+    "Plan to reach F:",
+    "No changes: every district already reaches the aim.",
+    "Districts at F or better: 3 of 3 before, 3 of 3 after",
+  ]
+
+  expect lines(samples.lined_bottle(), Aim { grade: "C" }).last_items(5) == [
+    "Plan to reach C:",
+    "No changes: no plan within the limit brings another district to the aim without lowering a grade.",
+    "Districts at C or better: 2 of 3 before, 2 of 3 after",
+    "Still short:",
+    "Putre",
   ]
 }

@@ -84,6 +84,10 @@ pub fn Rules.new(take tables: Tables) -> Rules fails Invalid {
   Rules { tables }
 }
 
+pub fn Rules.grade(self, name: Str) -> Grade? {
+  @tables.grades.first_where(grade => grade.name == name)
+}
+
 fn Tables.check_substitutes(self) {
   for role, materials in @roles { @check_materials(named("role", role), materials) }
   for method, others in @methods { @check_methods(named("method", method), others) }
