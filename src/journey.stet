@@ -86,8 +86,7 @@ fn collect(district: District, package: Package) -> Trace {
 
   grouping = group(package.parts.size, package.links)
   starts = for_each_piece(package, grouping, piece => {
-    material = sorting.main_material(piece)
-    match district.services.first_where(service => service.collects.has(material)) {
+    match district.service_for(sorting.main_material(piece)) {
       some(service) => Journey { service: service.name, stages: [], place: :sent(service.to) }
       none => Journey { service: none, stages: [], place: :uncollected }
     }
@@ -98,6 +97,13 @@ fn collect(district: District, package: Package) -> Trace {
     intact: package.links,
     sorted_pieces: Map(),
   }
+}
+
+// The materials that decide which services a package's pieces take. survey.stet relies on a
+// district having no other say in a journey.
+pub fn main_materials(package: Package) -> List<Text> {
+  grouping = group(package.parts.size, package.links)
+  Set.of(for_each_piece(package, grouping, piece => sorting.main_material(piece)).values()).keys()
 }
 
 fn Trace.pass_through(edit self, rules: Rules, package: Package, index: Size) {

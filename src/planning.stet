@@ -5,6 +5,7 @@ import ./recovery { Outcome }
 import ./redesign
 import ./rules { Grade, Rules }
 import ./substitution { Change, GradeChange }
+import ./survey
 
 pub const default_max_changes = 3
 const most_changes = 4
@@ -99,11 +100,10 @@ fn Candidate.rank(self) -> (Int, i128) { (-@at_aim, @discarded) }
 fn Search.candidate(self, changes: [Change]) -> Candidate? {
   changed = try redesign.remake(@rules, @design, @package, changes)
   var found = Candidate { changes, at_aim: 0, discarded: 0 }
-  for index, district in @rules.tables.districts {
-    after = recovery.evaluate(@rules, district, changed)
+  for index, after in survey.marks(@rules, changed) {
     if not after.grade.is_at_least(@before[index]) { return none }
     if after.grade.is_at_least(@aim) { found.at_aim += 1 }
-    found.discarded += i128(after.discarded.units)
+    found.discarded += i128(changed.grams.units - after.recovered.units)
   }
 
   found

@@ -294,7 +294,7 @@ pub spec fn reaches(grade: Grade, recovered: Grams, total: Grams) -> Bool {
   recovered.units * 100 * 100 >= total.units * grade.from_percent.units
 }
 
-fn grade_of(scale: [Grade], recovered: Grams, total: Grams) -> Grade {
+pub fn grade_of(scale: [Grade], recovered: Grams, total: Grams) -> Grade {
   claim is_earned(scale, result.name, recovered, total)
 
   scale.first_where(grade => compare_share(recovered, total, grade.from_percent) >= 0)
@@ -302,7 +302,7 @@ fn grade_of(scale: [Grade], recovered: Grams, total: Grams) -> Grade {
 }
 
 // The worse of the grade that was earned, and the best that's allowed for spoiling a stream.
-fn grade_if_spoiling(rules: Rules, earned: Grade) -> Grade {
+pub fn grade_if_spoiling(rules: Rules, earned: Grade) -> Grade {
   name = rules.tables.best_grade_if_spoiling else return earned
   best = rules.tables.grades.first_where(grade => grade.name == name)
     else panic("the rules name a grade on their scale")

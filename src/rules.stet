@@ -57,6 +57,10 @@ pub fn District.collects(self, material: Str) -> Bool {
   @services.any(service => service.collects.has(material))
 }
 
+pub fn District.service_for(self, material: Str) -> read Service? {
+  @services.first_where(service => service.collects.has(material))
+}
+
 pub fn Grade.is_at_least(self, other: Grade) -> Bool { @from_percent >= other.from_percent }
 
 // Tables that have been checked, so every name in them refers to something.
