@@ -1,4 +1,5 @@
 // Finds the fewest changes that bring the most districts to a grade.
+import parallel
 import ./design { Design, Package }
 import ./input { Grams, Invalid }
 import ./recovery { Outcome }
@@ -78,18 +79,14 @@ fn Search.best(self, max_changes: Int) -> Candidate {
 fn Search.best_adding(self, count: Size, chosen: [Change], first: Size) -> Candidate? {
   if count == 0 { return @candidate(chosen) }
 
-  var best: Candidate? = none
-  for position in first..@offers.size {
-    next = @offers[position]
-    if chosen.any(earlier => redesign.clash(earlier, next)) { continue }
-    found = @best_adding(count - 1, chosen + [next], position + 1) else continue
+  branches = parallel.filled_by(@offers.size - first, skipped => {
+    next = @offers[first + skipped]
+    if chosen.any(earlier => redesign.clash(earlier, next)) { return none }
+    @best_adding(count - 1, chosen + [next], first + skipped + 1)
+  })
 
-    // A tie goes to the plan with the earlier change, which was found first.
-    if best is some(leader) and leader.rank() <= found.rank() { continue }
-    best = found
-  }
-
-  best
+  // A tie goes to the first, which has the earlier change.
+  branches.filter_map(found => found).min_by(found => found.rank())
 }
 
 // Of plans with as many changes, the best has the most districts at the aim, and then discards
