@@ -2,6 +2,7 @@
 import parallel
 import ./design { Design, Package }
 import ./input { Grams, Invalid }
+import ./promises
 import ./recovery { Outcome }
 import ./redesign
 import ./rules { Grade, Rules }
@@ -37,6 +38,9 @@ pub fn Aim.check(self, rules: Rules) -> Grade fails Invalid {
 // `package` is the design's own, and `outcomes` has its outcome in each district.
 pub fn find(rules: Rules, design: Design, package: Package, outcomes: [Outcome], aim: Aim) -> Plan
     fails Invalid {
+  proved require package.is_of(design)
+  claim if succeeds { promises.respects_parts(design, result) }
+
   search = Search {
     rules,
     design,
@@ -46,7 +50,7 @@ pub fn find(rules: Rules, design: Design, package: Package, outcomes: [Outcome],
     offers: redesign.offers(rules, package),
   }
 
-  search.plan_of(search.best(aim.max_changes).changes)
+  search.plan_of(search.changes(search.best(aim.max_changes).picks))
 }
 
 type Search {
@@ -59,8 +63,9 @@ type Search {
   offers: List<Change>,
 }
 
-// An allowed plan. The discarded weight is in milligrams, over all the districts.
-data Candidate { changes: List<Change>, at_aim: Int, discarded: i128 }
+// An allowed plan. `picks` has its changes' positions among the offers, and the discarded weight is
+// in milligrams, over all the districts.
+data Candidate { picks: List<Size>, at_aim: Int, discarded: i128 }
 
 fn Search.best(self, max_changes: Int) -> Candidate {
   var best = @candidate([]) else panic("the plan of no changes is allowed")
@@ -68,21 +73,22 @@ fn Search.best(self, max_changes: Int) -> Candidate {
     if best.at_aim == @before.size { break }
 
     // More changes are only worth making for more districts.
-    if @best_adding(size, [], 0) is some(longer) and longer.at_aim > best.at_aim { best = longer }
+    if @best_adding(size, []) is some(longer) and longer.at_aim > best.at_aim { best = longer }
   }
 
   best
 }
 
-// The best plan that adds `count` changes to `chosen`, from the offers at `first` and after it.
-// Changes that don't help alone may help together, so every combination has to be tried.
-fn Search.best_adding(self, count: Size, chosen: [Change], first: Size) -> Candidate? {
-  if count == 0 { return @candidate(chosen) }
+// The best plan that adds `count` later offers to those that are `picked`. Changes that don't help
+// alone may help together, so every combination has to be tried.
+fn Search.best_adding(self, count: Size, picked: [Size]) -> Candidate? {
+  if count == 0 { return @candidate(picked) }
 
+  first = if picked.last() is some(last) { last + 1 } else { 0 }
   branches = parallel.filled_by(@offers.size - first, skipped => {
-    next = @offers[first + skipped]
-    if chosen.any(earlier => redesign.clash(earlier, next)) { return none }
-    @best_adding(count - 1, chosen + [next], first + skipped + 1)
+    next = first + skipped
+    if picked.any(earlier => redesign.clash(@offers[earlier], @offers[next])) { return none }
+    @best_adding(count - 1, picked + [next])
   })
 
   // A tie goes to the first, which has the earlier change.
@@ -93,10 +99,12 @@ fn Search.best_adding(self, count: Size, chosen: [Change], first: Size) -> Candi
 // least.
 fn Candidate.rank(self) -> (Int, i128) { (-@at_aim, @discarded) }
 
+fn Search.changes(self, picks: [Size]) -> List<Change> { picks.map(position => @offers[position]) }
+
 // Returns none if the changes aren't allowed.
-fn Search.candidate(self, changes: [Change]) -> Candidate? {
-  changed = try redesign.remake(@rules, @design, @package, changes)
-  var found = Candidate { changes, at_aim: 0, discarded: 0 }
+fn Search.candidate(self, picks: [Size]) -> Candidate? {
+  changed = try redesign.remake(@rules, @design, @package, @changes(picks))
+  var found = Candidate { picks, at_aim: 0, discarded: 0 }
   for index, after in survey.marks(@rules, changed) {
     if not after.grade.is_at_least(@before[index]) { return none }
     if after.grade.is_at_least(@aim) { found.at_aim += 1 }

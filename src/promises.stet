@@ -3,6 +3,7 @@
 import ./blame { Fault }
 import ./design { Attachment, Design, Part }
 import ./input { Grams }
+import ./planning { Plan }
 import ./recovery { Contamination, Fate }
 import ./recyclability { Assessment, DistrictResult, PartResult, Responsibility }
 import ./rules { District, Grade, Rules, Stage, Stream }
@@ -310,4 +311,34 @@ spec fn is_meant(swap: MethodChange, attachment: Attachment) -> Bool {
   attachment.method == swap.instead_of
     and ((attachment.part == swap.part and attachment.to == swap.to)
       or (attachment.part == swap.to and attachment.to == swap.part))
+}
+
+// It doesn't change a fixed part's material, or leave out a part that isn't optional.
+pub spec fn is_permitted(parts: [Part], change: Change) -> Bool {
+  match change {
+    :material(swap) => every part in parts {
+      if part.name == swap.part { not part.fixed }
+    }
+    :leave_out(gone) => every part in parts {
+      if part.name == gone.part { part.optional }
+    }
+    :method(_) => true
+  }
+}
+
+// Neither the plan's list nor its design does what the member has ruled out.
+pub spec fn respects_parts(design: Design, plan: Plan) -> Bool {
+  opaque
+  spares_parts(design, plan.design)
+    and every change in plan.changes { is_permitted(design.parts, change) }
+}
+
+// Each part that isn't optional is still there, and each fixed one that's there is just as it was.
+pub spec fn spares_parts(design: Design, redesign: Design) -> Bool {
+  every part in design.parts {
+    (part.optional or any kept in redesign.parts { kept.name == part.name })
+      and every kept in redesign.parts {
+        if part.fixed and kept.name == part.name { kept == part }
+      }
+  }
 }

@@ -103,6 +103,15 @@ pub fn assess(rules: Rules, design: Design, aim: Aim? = none) -> Assessment fail
     }
   }
 
+  claim if succeeds {
+    every found in result.substitutions {
+      found.change is not :leave_out(_) and promises.is_permitted(design.parts, found.change)
+    }
+  }
+
+  claim if succeeds { (result.plan is none) == (aim is none) }
+  claim if succeeds and result.plan is some(plan) { promises.respects_parts(design, plan) }
+
   // What this means for a member is in `substitution_gives_its_grades`.
   claim if succeeds {
     any package: Package { package.is_of(design) and is_graded(rules, package, result) }

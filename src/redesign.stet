@@ -3,11 +3,14 @@ import ./design { Attachment, Design, Package, Part }
 import ./input { Invalid }
 import ./journey
 import ./positions { positions_where }
+import ./promises
 import ./rules { Rules }
 import ./substitution { Change, MethodChange, Omission }
 
 // Every change on offer, in the order in which a plan lists them.
 pub fn offers(rules: Rules, package: Package) -> List<Change> {
+  claim every change in result { promises.is_permitted(package.parts, change) }
+
   var found = List<Change>()
   for part in package.parts {
     for swap in substitution.material_changes(rules, part) { found.push(:material(swap)) }
@@ -38,6 +41,11 @@ pub fn clash(a: Change, b: Change) -> Bool {
 // The changes are made all at once. If they were made in turn, one attachment's new method could be
 // taken for another's old one, and changed again.
 pub fn apply(design: Design, changes: [Change]) -> Design {
+  claim if input.are_distinct(design.parts.map(part => Text(part.name)))
+      and every change in changes { promises.is_permitted(design.parts, change) } {
+    promises.spares_parts(design, result)
+  }
+
   Design {
     name: design.name,
     parts: design.parts

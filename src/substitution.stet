@@ -28,6 +28,11 @@ pub fn find(rules: Rules, package: Package, outcomes: [Outcome]) -> List<Substit
     was_tried(rules, package, grades_of(outcomes), substitution)
   }
 
+  claim every substitution in result {
+    substitution.change is not :leave_out(_)
+      and promises.is_permitted(package.parts, substitution.change)
+  }
+
   var found = List<Substitution>()
   each_candidate(rules, package, (change, changed) => {
     invariant every substitution in found {
