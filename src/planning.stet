@@ -39,7 +39,12 @@ pub fn Aim.check(self, rules: Rules) -> Grade fails Invalid {
 pub fn find(rules: Rules, design: Design, package: Package, outcomes: [Outcome], aim: Aim) -> Plan
     fails Invalid {
   proved require package.is_of(design)
+  proved require outcomes.size == rules.tables.districts.size
+  proved require every outcome in outcomes { rules.tables.grades.has(outcome.grade) }
   claim if succeeds { promises.respects_parts(design, result) }
+  claim if succeeds {
+    result.aim == aim.grade and was_graded(rules, substitution.grades_of(outcomes), result)
+  }
 
   search = Search {
     rules,
@@ -51,6 +56,18 @@ pub fn find(rules: Rules, design: Design, package: Package, outcomes: [Outcome],
   }
 
   search.plan_of(search.changes(search.best(aim.max_changes).picks))
+}
+
+// The plan's design passes the checks, and its figures come from grading that design.
+pub spec fn was_graded(rules: Rules, grades: [Text], plan: Plan) -> Bool {
+  opaque
+  Package.new(rules, plan.design) succeeds
+    and promises.sums_up_moves(rules.tables.grades, plan)
+    and any changed: Package {
+      changed.is_of(plan.design)
+        and plan.grams == changed.grams
+        and plan.districts == substitution.moves_to(rules, grades, changed)
+    }
 }
 
 type Search {
@@ -114,29 +131,47 @@ fn Search.candidate(self, picks: [Size]) -> Candidate? {
   found
 }
 
+// The search only chooses the changes. What's promised comes from grading their design afresh, in
+// just the way that an assessment will.
 fn Search.plan_of(self, changes: [Change]) -> Plan fails Invalid {
-  design = redesign.apply(@design, changes)
-  changed = Package.new(@rules, design)
-  var plan = Plan {
-    aim: @aim.name,
-    grams: changed.grams,
-    changes,
-    districts: [],
-    short: [],
-    design,
+  spec scale = @rules.tables.grades
+  proved require @before.size == @rules.tables.districts.size
+  proved require scale.has(@aim) and every grade in @before { scale.has(grade) }
+  claim if succeeds {
+    result.aim == @aim.name
+      and result.changes == changes
+      and result.design == redesign.apply(@design, changes)
   }
 
+  claim if succeeds {
+    was_graded(@rules, @before.map(grade => Text(grade.name)), result)
+  }
+
+  design = redesign.apply(@design, changes)
+  changed = Package.new(@rules, design)
+  spec moves = substitution.moves_to(@rules, @before.map(grade => Text(grade.name)), changed)
+  var districts = List<GradeChange>(), short = List<Text>()
   for index, district in @rules.tables.districts {
+    invariant districts == moves[..index]
+    invariant every moved in districts { not promises.is_better(scale, moved.from, moved.to) }
+    invariant short == promises.short_of(scale, @aim.name, districts)
+
     after = recovery.evaluate(@rules, district, changed)
-    plan.districts.push(GradeChange {
+    proof substitution.better_starts_higher(@rules, @before[index], after.grade)
+    proof substitution.better_starts_higher(@rules, @aim, after.grade)
+    if not after.grade.is_at_least(@before[index]) { panic("an allowed plan lowers no grade") }
+    if not after.grade.is_at_least(@aim) { short.push(district.name) }
+    moved = GradeChange {
       district: district.name,
       from: @before[index].name,
       to: after.grade.name,
       recovered_grams: after.recovered,
-    })
+    }
 
-    if not after.grade.is_at_least(@aim) { plan.short.push(district.name) }
+    prove moved == moves[index]
+    prove moves[..index + 1] == moves[..index] + [moved]
+    districts.push(moved)
   }
 
-  plan
+  Plan { aim: @aim.name, grams: changed.grams, changes, districts, short, design }
 }

@@ -342,3 +342,20 @@ pub spec fn spares_parts(design: Design, redesign: Design) -> Bool {
       }
   }
 }
+
+// No grade falls, and the districts that are said to be short are just those that end below the
+// aim.
+pub spec fn sums_up_moves(scale: [Grade], plan: Plan) -> Bool {
+  plan.short == short_of(scale, plan.aim, plan.districts)
+    and every moved in plan.districts { not is_better(scale, moved.from, moved.to) }
+}
+
+pub spec fn short_of(scale: [Grade], aim: Text, moves: [GradeChange]) -> [Text] {
+  moves.filter(moved => is_better(scale, aim, moved.to)).map(moved => moved.district)
+}
+
+pub spec fn is_kept(scale: [Grade], plan: Plan, before: Assessment, after: Assessment) -> Bool {
+  plan.grams == after.grams
+    and plan.districts == moves_between(before, after)
+    and sums_up_moves(scale, plan)
+}

@@ -117,6 +117,13 @@ pub fn assess(rules: Rules, design: Design, aim: Aim? = none) -> Assessment fail
     any package: Package { package.is_of(design) and is_graded(rules, package, result) }
   }
 
+  // And what these mean is in `plan_gives_its_grades`.
+  claim if aim is none { succeeds == (Package.new(rules, design) succeeds) }
+  claim if succeeds and result.plan is some(plan) {
+    aim?.grade == plan.aim
+      and planning.was_graded(rules, result.districts.map(found => found.grade), plan)
+  }
+
   package = Package.new(rules, design)
   districts = rules.tables.districts
   outcomes = districts.map(district => recovery.evaluate(rules, district, package))
@@ -165,6 +172,31 @@ pub proof fn substitution_gives_its_grades(rules: Rules, design: Design, redesig
   if assess(rules, design) returns before {
     if assess(rules, redesign) returns after {
       promises_are_kept(rules, design, redesign, before, after)
+    }
+  }
+}
+
+// A member who has a plan's design assessed finds that it's accepted, with just the grades and
+// weights that the plan gave. No grade is lower than before.
+pub proof fn plan_gives_its_grades(rules: Rules, design: Design, aim: Aim) {
+  claim if assess(rules, design, aim) returns before {
+    before.plan is some(plan)
+      and plan.aim == aim.grade
+      and if assess(rules, plan.design) returns after {
+        promises.is_kept(rules.tables.grades, plan, before, after)
+      }
+  }
+
+  claim if assess(rules, design, aim) returns before {
+    before.plan is some(plan) and not (assess(rules, plan.design) fails _)
+  }
+
+  if assess(rules, design, aim) returns before {
+    if before.plan is some(plan) {
+      plan_is_accepted(rules, before.districts.map(found => found.grade), plan)
+      if assess(rules, plan.design) returns after {
+        plan_is_kept(rules, design, plan, before, after)
+      }
     }
   }
 }

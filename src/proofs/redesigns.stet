@@ -89,3 +89,40 @@ proof fn design_has_one_package(design: Design, a: Package, b: Package) {
   require a.is_of(design), b.is_of(design)
   claim identical(a, b)
 }
+
+proof fn plan_is_accepted(rules: Rules, grades: [Text], plan: Plan) {
+  require planning.was_graded(rules, grades, plan)
+  claim Package.new(rules, plan.design) succeeds
+}
+
+proof fn plan_is_kept(
+  rules: Rules,
+  design: Design,
+  plan: Plan,
+  before: Assessment,
+  after: Assessment,
+) {
+  spec grades = before.districts.map(found => found.grade)
+
+  require any package: Package { package.is_of(design) and is_graded(rules, package, before) }
+  require any remade: Package {
+    remade.is_of(plan.design) and is_graded(rules, remade, after)
+  }
+
+  require after.grams == plan.design.parts.sum(part => part.grams)
+  require planning.was_graded(rules, grades, plan)
+
+  claim promises.is_kept(rules.tables.grades, plan, before, after)
+
+  prove every changed: Package {
+    every remade: Package {
+      if changed.is_of(plan.design)
+          and remade.is_of(plan.design)
+          and is_graded(rules, remade, after) {
+        substitution.moves_to(rules, grades, changed) == promises.moves_between(before, after)
+      }
+    }
+  } by {
+    design_has_one_package(plan.design, changed, remade)
+  }
+}
