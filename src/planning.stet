@@ -1,4 +1,6 @@
 // Finds the fewest changes that bring the most districts to a grade.
+part proofs/search
+
 import parallel
 import ./design { Design, Package }
 import ./input { Grams, Invalid }
@@ -85,8 +87,19 @@ type Search {
 data Candidate { picks: List<Size>, at_aim: Int, discarded: i128 }
 
 fn Search.best(self, max_changes: Int) -> Candidate {
+  proved require max_changes >= 0 and @before.size == @rules.tables.districts.size
+  claim result.picks.size <= max_changes and @is_found(result)
+  claim every other: Candidate {
+    if @is_found(other) and other.picks.size <= max_changes { result.is_as_good_as(other) }
+  }
+
   var best = @candidate([]) else panic("the plan of no changes is allowed")
   for size in 1..max_changes + 1 {
+    invariant best.picks.size < size and @is_found(best)
+    invariant every other: Candidate {
+      if @is_found(other) and other.picks.size < size { best.is_as_good_as(other) }
+    }
+
     if best.at_aim == @before.size { break }
 
     // More changes are only worth making for more districts.
@@ -99,6 +112,9 @@ fn Search.best(self, max_changes: Int) -> Candidate {
 // The best plan that adds `count` later offers to those that are `picked`. Changes that don't help
 // alone may help together, so every combination has to be tried.
 fn Search.best_adding(self, count: Size, picked: [Size]) -> Candidate? {
+  proved require @is_selection(picked) and @before.size == @rules.tables.districts.size
+  claim @is_best_from(picked, picked.size + count, result)
+
   if count == 0 { return @candidate(picked) }
 
   first = if picked.last() is some(last) { last + 1 } else { 0 }
@@ -108,8 +124,20 @@ fn Search.best_adding(self, count: Size, picked: [Size]) -> Candidate? {
     @best_adding(count - 1, picked + [next])
   })
 
-  // A tie goes to the first, which has the earlier change.
-  branches.filter_map(found => found).min_by(found => found.rank())
+  best = first_best(branches)
+  prove every skipped, branch in branches {
+    @is_best_from(picked + [first + skipped], picked.size + count, branch)
+  }
+
+  proof best_branch_is_best(self, picked, picked.size + count, first, branches, best)
+  best
+}
+
+// A tie goes to the first, which has the earlier change.
+fn first_best(candidates: [Candidate?]) -> Candidate? {
+  claim is_best_of(candidates, result)
+
+  candidates.filter_map(found => found).min_by(found => found.rank())
 }
 
 // Of plans with as many changes, the best has the most districts at the aim, and then discards
@@ -120,6 +148,10 @@ fn Search.changes(self, picks: [Size]) -> List<Change> { picks.map(position => @
 
 // Returns none if the changes aren't allowed.
 fn Search.candidate(self, picks: [Size]) -> Candidate? {
+  claim if result is some(found) {
+    found.picks == picks and found.at_aim <= @rules.tables.districts.size
+  }
+
   changed = try redesign.remake(@rules, @design, @package, @changes(picks))
   var found = Candidate { picks, at_aim: 0, discarded: 0 }
   for index, after in survey.marks(@rules, changed) {
