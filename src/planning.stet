@@ -95,6 +95,7 @@ fn Search.best(self, max_changes: Int) -> Candidate {
 
   var best = @candidate([]) else panic("the plan of no changes is allowed")
   for size in 1..max_changes + 1 {
+    // It's the best of all the shorter plans.
     invariant best.picks.size < size and @is_found(best)
     invariant every other: Candidate {
       if @is_found(other) and other.picks.size < size { best.is_as_good_as(other) }
@@ -125,10 +126,6 @@ fn Search.best_adding(self, count: Size, picked: [Size]) -> Candidate? {
   })
 
   best = first_best(branches)
-  prove every skipped, branch in branches {
-    @is_best_from(picked + [first + skipped], picked.size + count, branch)
-  }
-
   proof best_branch_is_best(self, picked, picked.size + count, first, branches, best)
   best
 }
@@ -201,7 +198,6 @@ fn Search.plan_of(self, changes: [Change]) -> Plan fails Invalid {
     }
 
     prove moved == moves[index]
-    prove moves[..index + 1] == moves[..index] + [moved]
     districts.push(moved)
   }
 

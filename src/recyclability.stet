@@ -193,7 +193,6 @@ pub proof fn plan_gives_its_grades(rules: Rules, design: Design, aim: Aim) {
 
   if assess(rules, design, aim) returns before {
     if before.plan is some(plan) {
-      plan_is_accepted(rules, before.districts.map(found => found.grade), plan)
       if assess(rules, plan.design) returns after {
         plan_is_kept(rules, design, plan, before, after)
       }

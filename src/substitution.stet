@@ -40,7 +40,6 @@ pub fn find(rules: Rules, package: Package, outcomes: [Outcome]) -> List<Substit
     }
 
     tried = compare(rules, change, changed, outcomes)
-    prove is_change(package, change, changed)
     if not tried.raises.is_empty() { found.push(tried) }
   })
 

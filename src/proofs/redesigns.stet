@@ -90,11 +90,6 @@ proof fn design_has_one_package(design: Design, a: Package, b: Package) {
   claim identical(a, b)
 }
 
-proof fn plan_is_accepted(rules: Rules, grades: [Text], plan: Plan) {
-  require planning.was_graded(rules, grades, plan)
-  claim Package.new(rules, plan.design) succeeds
-}
-
 proof fn plan_is_kept(
   rules: Rules,
   design: Design,

@@ -70,8 +70,6 @@ proof fn best_branch_is_best(
     }
   } by {
     spec skipped = other.picks[picked.size] - first
-    prove 0 <= skipped < branches.size
-    prove (picked + [first + skipped]).is_prefix_of(other.picks)
     prove branches[skipped] is some(branch) and branch.ranks_with(other)
   }
 }
