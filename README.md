@@ -2,7 +2,8 @@
 
 A library, with a small command, that follows a package's parts through each district's collection,
 sorting and washing. It gives a grade for each district, the parts that are responsible for the
-losses, and the single substitutions that would raise a grade.
+losses, and the single substitutions that would raise a grade. Given a grade to aim at, it plans the
+fewest changes that reach it.
 
 ## Running it
 
@@ -46,6 +47,66 @@ pub fn grades(rules_json: Str, design_json: Str) -> List<Text> {
 Each of those calls fails with an `input.Invalid` that says where the mistake is. To skip JSON, build
 a `Design` yourself, and pass a `Tables` to `Rules.new`.
 
+## Planning for a grade
+
+`--aim GRADE` adds a plan of up to three changes, and `--max-changes N` sets that limit, from 1 to 4.
+
+    tmp/main example/rules.json example/sleeved-bottle.json --aim B
+
+The report then ends with:
+
+    Plan to reach B:
+      Changes, for a package of 22 g:
+        Use PP for sleeve, instead of PVC
+        Attach sleeve to bottle by perforated shrink fit, instead of shrink fit
+      Districts at B or better: 0 of 3 before, 2 of 3 after
+      Raises:
+        Ñuñoa from F to A (100.00%)
+        Valdivia from F to B (81.81%)
+      Still short:
+        Putre
+
+A change is a substitution that the rules offer for the design as given, or leaving out an optional
+part with its attachments. Each part and attachment changes once at most. Afterwards some part has to
+remain, remaining parts that were joined must still be joined, and none may cover a part that's gone.
+
+Of the plans that lower no district's grade, the one given has, in turn:
+
+1. the most districts at the aim or better,
+2. the fewest changes,
+3. the least weight discarded, over all districts,
+4. the earlier change, where the lists first differ. Changes go by part and then by attachment, in the
+   design's order, and then as the rules offer them, with leaving out last.
+
+That may be the plan of no changes, and then the report says why. The JSON's `plan` has:
+
+| Field | What it holds |
+|-|-|
+| `aim`, `grams` | The grade that was asked for, and the changed package's weight |
+| `changes` | Each is like a substitution's `change`, or `{"leave_out": {"part": "liner"}}` |
+| `districts` | Every `district`, with its grade `from` and `to`, and its `recovered_grams` |
+| `short` | The names of the districts that are still below the aim |
+| `design` | The changed design, ready to be saved and assessed |
+
+In the library, call `assess(rules, design, planning.Aim { grade: "B", max_changes: 2 })`, and read the
+result's `plan`. A grade that isn't on the scale, or a limit outside 1 to 4, fails with `input.Invalid`.
+For the command, those are a wrong command line, and so is `--max-changes` without `--aim`.
+
+**How the time grows.** Every combination is tried, on all cores. With C changes on offer and a limit
+of N, that's about C^N / N! packages, and each takes time in proportion to its parts and the districts.
+So twice the parts take about 16 times as long with three changes, and a fourth change takes about C / 4
+times as long as three. Districts that send a package's pieces to the same places share most of the work,
+and no longer plan is tried once every district is at the aim. In 346 districts, on four cores:
+
+| Design, of the example's materials | Districts | C | 3 changes | 4 changes |
+|-|-|-:|-:|-:|
+| Ten optional parts, nine attached to one | All different | 39 | 0.15 s | 0.8 s |
+| The same, each attached to every other | All different | 75 | 1 s | 16 s |
+| The same, all loose | All different | 30 | 2.5 s | 12 s |
+| A multipack of 48 parts | Of three kinds | 48 | 0.9 s | 7 s |
+
+One core takes about four times as long.
+
 ## The association's rules
 
 | Field | What it holds |
@@ -88,6 +149,9 @@ a `part` `to` another by a `method`.
 Describe glue as a part that's attached to both sides, so that it can dissolve, contaminate and be
 substituted.
 
+A part with `"fixed": true` keeps its material in every substitution and plan, though its attachments
+may change. One with `"optional": true` may be left out by a plan, even if it's fixed.
+
 ## What's proved, and what's tested
 
 Proved of every assessment that `assess` returns, in every district. The claims are on that function,
@@ -116,6 +180,24 @@ Proved of a design's assessment together with its redesign's:
 - If a member makes a suggested substitution and has the new design assessed, some grade rises. The
   grades that rise or fall on the scale are just those that were listed, with the listed grades and
   weights.
+- A plan's design is accepted. Assessing it gives just the plan's weight, and its grade and recovered
+  weight in every district, and the plan's `from` grades are the first assessment's. The districts that
+  are called short are just those below the aim.
+- No grade is lower under a plan. This holds because it's checked on every call.
+
+Proved of what `assess` suggests:
+
+- No substitution or plan lists a change to a fixed part's material. No substitution leaves a part out,
+  and a plan only leaves out optional ones.
+- A plan's design still has every part that isn't optional, and any fixed part in it is unchanged.
+- There's a plan just when there's an aim.
+
+Proved of the search for a plan:
+
+- It stays within the limit, and misses no combination of the changes on offer. By its own scores, no
+  allowed one has more districts at the aim, or as many with fewer changes, or ties on both and discards
+  less. Which changes are on offer, which combinations are allowed and how they're scored are only
+  tested, and so the rule that no allowed plan is better rests on those tests too.
 
 Proved of the parts that are picked out of a piece for what a test of looks sees:
 
@@ -133,6 +215,9 @@ Only tested, on generated rules and designs, and mostly against a plain model:
   being recovered, and the weight that's put down to each part.
 - That every offered substitution that raises a grade is suggested, no other is, and their order.
 - That a valid design is accepted, including one with a suggested substitution.
+- That the plan is the best of all that are allowed, ties included, and that its design is what its
+  changes make.
+- That the search's quick grading of many districts gives the same grades and weights.
 - That listing an attachment twice changes nothing.
 
 Reading the files, what they're refused for and what the command prints are only tested on examples.
