@@ -1,10 +1,14 @@
 # Notes
 
 ## Open questions
-None.
+- Which of the country's averages should give way when both end in exactly half a milligram? The ticket
+  rounds both up, but they'd then add up to a milligram more than the package, against rule 1. For now
+  the recovered weight goes up and the discarded weight goes down. So a 20.001 g tray that's recovered
+  for just half of the people has 10.001 g recovered, and 10 g discarded where the ticket has 10.001 g.
 
 ## Rules that must always hold
-1. Recovered and discarded weights add up exactly to the package's weight.
+1. Recovered and discarded weights add up exactly to the package's weight, in each district and in the
+   country's averages.
 2. Parts travel together until a stage breaks their attachment.
 3. A material never counts as recovered in a district that doesn't collect it.
 4. Nothing counts as recovered from a stream that the package spoils.
@@ -19,6 +23,9 @@ None.
     promised, none lower than before.
 12. Nothing suggests changing a fixed part's material, or leaving out a part that isn't optional.
 13. No allowed plan brings more districts to the aim than the one given, or as many with fewer changes.
+14. The country's summary counts every district and its people once, under the grade that the package
+    gets there.
+15. Populations change no district's result, no substitution and no plan.
 
 ## Other rules
 - The association's stages, limits, services and grade scale are all input. Those in example/ are
@@ -65,6 +72,8 @@ None.
   they're still joined some other way.
 - A plan's design has `fixed` and `optional` only where they're true.
 - An aim has to be spelled just as it is on the scale.
+- A district with no population leaves the field out. `"population": null` is refused.
+- Where only some districts have a population, the message names the first that has none.
 - Printed percentages are rounded down.
 - Unknown fields and names are refused, and so are numbers with too many decimal places. Two parts,
   stages, districts or grades can't have names that differ only in case.
