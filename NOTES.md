@@ -72,7 +72,7 @@
   they're still joined some other way.
 - A plan's design has `fixed` and `optional` only where they're true.
 - An aim has to be spelled just as it is on the scale.
-- A district with no population leaves the field out. `"population": null` is refused.
+- A population is written in plain digits, or left out. So `2500.0`, `1e8` and `null` are refused.
 - Where only some districts have a population, the message names the first that has none.
 - Printed percentages are rounded down.
 - Unknown fields and names are refused, and so are numbers with too many decimal places. Two parts,

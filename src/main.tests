@@ -132,6 +132,25 @@ test "rules that name a grade that isn't on their scale are refused" with scenar
   })
 }
 
+test "a population that's missing or wrong is a mistake in the rules" with scenarios {
+  with_tool(() => {
+    write_file("odd", samples.populated_json(putre: none))
+    expect run_command("odd bottle") == CommandResult {
+      exit_code: 1,
+      stderr: `recyclability: odd: district "Putre": `
+        + "needs a population, since another district has one\n",
+    }
+
+    for population in ["0", "-1", "2.5", "100000001"] {
+      write_file("odd", samples.populated_json(putre: population))
+      refused = run_command("odd bottle")
+      expect refused.exit_code == 1
+        and refused.stdout == ""
+        and refused.stderr.contains("population")
+    }
+  })
+}
+
 test "a sleeve that covers a bottle has to be attached to it" with scenarios {
   with_tool(() => {
     var design = samples.sleeved_bottle()

@@ -2,6 +2,8 @@
 import json { Json }
 import ./input { Density, Invalid, Length, Name, Share, named }
 
+const max_population = 100_000_000
+
 pub data Tables {
   // Each material, and its density.
   materials: Map<Text, Density>,
@@ -47,11 +49,18 @@ pub data Stream {
   tolerates: Map<Text, Share> = Map(),
 }
 
-pub data District { name: Name, services: List<Service> }
+pub data District {
+  name: Name,
+  services: List<Service>,
+  // Either every district has one, or none does. Only the country's summary goes by it.
+  population: Int? = none,
+}
+
 pub data Service { name: Name, collects: List<Text>, to: Destination }
 pub data Grade { name: Name, from_percent: Share }
 
 pub Tables is Json
+pub District is Json { null_is_none = false }
 
 pub fn District.collects(self, material: Str) -> Bool {
   @services.any(service => service.collects.has(material))
@@ -84,6 +93,7 @@ pub fn Rules.new(take tables: Tables) -> Rules fails Invalid {
   tables.check_stages()
   tables.check_streams()
   tables.check_districts()
+  tables.check_populations()
   tables.check_grades()
   Rules { tables }
 }
@@ -136,6 +146,18 @@ fn Tables.check_districts(self) {
       place = "{named("district", district.name)}, {named("service", service.name)}"
       @check_materials(place, service.collects)
       @check_destination(place, service.to, 0)
+    }
+  }
+}
+
+fn Tables.check_populations(self) {
+  if @districts.all(district => district.population is none) { return }
+  for district in @districts {
+    place = named("district", district.name)
+    population = district.population
+      else fail Invalid { place, problem: "needs a population, since another district has one" }
+    if not (1 <= population <= max_population) {
+      fail Invalid { place, problem: "must have a population from 1 to {max_population}" }
     }
   }
 }

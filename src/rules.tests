@@ -87,3 +87,42 @@ test "a misspelled field or a number out of range is refused" {
   expect refusal(`"paper": 5`, `"paper": 101`)
     == "streams.steel scrap.tolerates.paper: must be from 0 to 100"
 }
+
+fn populations(source: Str) -> List<Int?> {
+  Rules.read(source).tables.districts.map(district => district.population)
+}
+
+test "every district has a population, or none does" {
+  expect populations(samples.rules_json) == [none, none, none]
+  expect populations(samples.populated_json("100000000", "1")) == [100_000_000, 1, 2500]
+
+  problem = "needs a population, since another district has one"
+  expect populations(samples.populated_json(putre: none)) fails Invalid {
+    place: `district "Putre"`,
+    problem,
+  }
+
+  expect populations(samples.populated_json(nunoa: none, valdivia: each(none, "1"))) fails Invalid {
+    place: `district "Ñuñoa"`,
+    problem,
+  }
+}
+
+test "a population that's out of range is refused, even in tables that aren't read from JSON" {
+  var tables = Rules.read(samples.populated_json()).tables
+  tables.districts[2].population = each(0, -1, 100_000_001, Int.max_value())
+  expect Rules.new(tables) fails Invalid {
+    place: `district "Putre"`,
+    problem: "must have a population from 1 to 100000000",
+  }
+}
+
+test "a population has to be a whole number" {
+  expect populations(
+    samples.populated_json(putre: each("2.5", `"2500"`, "true", "null"))
+  ) fails Invalid { place: "districts[2].population", .. }
+  expect populations(samples.populated_json("null", "null", "null")) fails Invalid {
+    place: "districts[0].population",
+    ..,
+  }
+}

@@ -15,6 +15,21 @@ pub fn rules_json_allowing(best: Str?) -> Text {
   edited(rules_json, ",\n  \"best_grade_if_spoiling\": \"C\"", field)
 }
 
+// The example rules, with these JSON values as the populations. A none leaves the field out.
+pub fn populated_json(
+  nunoa: Str? = "250000",
+  valdivia: Str? = "170000",
+  putre: Str? = "2500",
+) -> Text {
+  var source = Text(rules_json)
+  for (name, population) in [("Ñuñoa", nunoa), ("Valdivia", valdivia), ("Putre", putre)] {
+    field = "\"name\": \"{name}\","
+    source = edited(source, field, "{field} \"population\": {population else continue},")
+  }
+
+  source
+}
+
 // A PET bottle with a PP cap, and a paper label that's stuck on with hot melt.
 pub fn bottle() -> Design { Design.read(bottle_json) }
 
