@@ -34,6 +34,26 @@ test "the JSON has held_down just where a grade is held down" with scenarios {
   })
 }
 
+test "populations add the country to the JSON, and change nothing else in it" with scenarios {
+  with_tool(() => {
+    write_file("populated", samples.populated_json())
+    plain = json.parse(run_command("rules bottle --json").stdout)
+      .root()
+      .entries()
+      .map(member => (Text(member.name), member.value.json()))
+    printed = json.parse(run_command("populated bottle --json").stdout)
+      .root()
+      .entries()
+      .map(member => (Text(member.name), member.value.json()))
+    country = `{"population":422500,"recovered_grams":1.302,"discarded_grams":30.098,"grades":[`
+      + `{"grade":"A","districts":0,"population":0},{"grade":"B","districts":0,"population":0},`
+      + `{"grade":"C","districts":0,"population":0},{"grade":"F","districts":3,"population":422500}]}`
+
+    expect plain.map(member => member.0) == ["package", "grams", "districts", "substitutions"]
+    expect printed == plain[..2] + [("country", country)] + plain[2..]
+  })
+}
+
 test "an aim adds a plan to the end of the report" with scenarios {
   with_tool(() => {
     write_file("capped", samples.edited(samples.bottle_json, `"PP"`, `"aluminium"`))

@@ -109,15 +109,7 @@ test "of plans that tie on weight, the one with the earlier change is given" {
 }
 
 test "a substitution that lowers a grade anywhere is no plan" {
-  design = Design {
-    name: "tub",
-    parts: [
-      Part { ..samples.part("tub", "PET", 15), surface_cm2: 200 },
-      Part { ..samples.part("lid", "PP", 5), role: "cap", surface_cm2: 220 },
-    ],
-    attachments: [Attachment { part: "lid", to: "tub", method: "screw thread" }],
-  }
-
+  design = samples.tub()
   suggested = recyclability.assess(samples.example_rules(), design).substitutions[0]
   expect suggested.change == recast("tub", "PET", "HDPE")
   expect (suggested.raises + suggested.lowers).map(moved => moved.to) == ["A", "F"]

@@ -3,6 +3,7 @@ part proofs/results, proofs/grades, proofs/redesigns
 
 import json { Json }
 import ./blame { Culprit, Fault }
+import ./country { Country }
 import ./design { Design, Link, Package, Part }
 import ./input { Grams, Invalid }
 import ./journey { Journey }
@@ -15,6 +16,8 @@ import ./substitution { Change, Substitution }
 pub data Assessment {
   package: Text,
   grams: Grams,
+  // This is none unless the districts have populations.
+  country: Country?,
   districts: List<DistrictResult>,
   substitutions: List<Substitution>,
   // This is none unless there's an aim.
@@ -52,8 +55,8 @@ pub data Responsibility { part: Text, fault: Fault, lost_parts: List<Text>, lost
 
 pub Assessment is Json
 
-// Grades a design in every district, in the order that the rules list them. With an aim, it also
-// plans the changes that reach it.
+// Grades a design in every district, in the order that the rules list them, and sums those up if
+// they have populations. With an aim, it also plans the changes that reach it.
 pub fn assess(rules: Rules, design: Design, aim: Aim? = none) -> Assessment fails Invalid {
   claim if succeeds {
     result.grams == design.parts.sum(part => part.grams)
@@ -142,6 +145,7 @@ pub fn assess(rules: Rules, design: Design, aim: Aim? = none) -> Assessment fail
   assessment = Assessment {
     package: design.name,
     grams: package.grams,
+    country: country.sum_up(rules, package.grams, results),
     districts: results,
     substitutions: substitution.find(rules, package, outcomes),
     plan: aim.map(wanted => planning.find(rules, design, package, outcomes, wanted)),

@@ -70,6 +70,18 @@ pub fn lined_bottle() -> Design {
   }
 }
 
+// A PET tub with a PP lid, which shows a little more than the tub does.
+pub fn tub() -> Design {
+  Design {
+    name: "tub",
+    parts: [
+      Part { ..part("tub", "PET", 15), surface_cm2: 200 },
+      Part { ..part("lid", "PP", 5), role: "cap", surface_cm2: 220 },
+    ],
+    attachments: [Attachment { part: "lid", to: "tub", method: "screw thread" }],
+  }
+}
+
 // The design, with the named parts marked as fixed and as optional.
 pub fn marked(take design: Design, fixed: [Str] = [], optional: [Str] = []) -> Design {
   for edit part in design.parts {

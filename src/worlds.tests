@@ -16,11 +16,19 @@ const body_areas: List<Area> = [40, 50, 60, 80]
 const limits: List<Share> = [0, 10, 50, 100]
 const grade_names: List<Name> = ["A+", "A", "B", "2", "10"]
 const thresholds: List<Share> = [100, 90, 50, 0.01, 0]
+const populations: List<Int> = [1, 1, 1, 2, 3, 2500, 100_000_000]
 
 pub fn world(seed: u32, district_count: Size = 2) -> (Rules, Design) {
   var rng = random.new(u64(seed))
   rules = Rules.new(some_tables(edit rng, district_count)) catch e { panic("{e}") }
   (rules, some_design(edit rng))
+}
+
+// The same rules, with a population for each district.
+pub fn populated(rules: Rules, seed: u32) -> Rules {
+  var rng = random.new(u64(seed)), tables = copy rules.tables
+  for edit district in tables.districts { district.population = one_of(edit rng, populations) }
+  Rules.new(tables) catch e { panic("{e}") }
 }
 
 // One piece of the example's materials, in which most parts cover another. The worlds seldom have
