@@ -34,6 +34,29 @@ test "the JSON has held_down just where a grade is held down" with scenarios {
   })
 }
 
+test "populations add a summary after the report's first line, and change no other" with scenarios {
+  with_tool(() => {
+    write_file("populated", samples.populated_json())
+    write_file("washable", json.encode(samples.bottle_with([("glue", "wash-off glue")])))
+    opening = """
+      Water bottle, 1.5 L: 31.4 g
+
+      Whole country, population 422500: on average 29.136 g recovered, 2.264 g discarded
+        Grade A: 1 of 3 districts, population 250000
+        Grade B: 1 of 3 districts, population 170000
+        Grade C: 0 of 3 districts, population 0
+        Grade F: 1 of 3 districts, population 2500
+
+      Ñuñoa: grade A, 30.2 g recovered (96.17%), 1.2 g discarded
+      """
+    for options in ["", " --aim A"] {
+      rest = run_command("rules washable{options}").stdout.lines()[3..].join("\n")
+      expect run_command("populated washable{options}")
+        == CommandResult { stdout: "{opening}\n{rest}\n" }
+    }
+  })
+}
+
 test "populations add the country to the JSON, and change nothing else in it" with scenarios {
   with_tool(() => {
     write_file("populated", samples.populated_json())

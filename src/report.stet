@@ -1,6 +1,7 @@
 // Words an assessment for a person to read.
 import printf
 import unicode
+import ./country { Country }
 import ./input { Grams, Percent }
 import ./planning { Plan }
 import ./recovery { Contamination, Fate }
@@ -11,6 +12,11 @@ import ./substitution { Change, GradeChange }
 // `rules` are those that the assessment was made by.
 pub fn text(rules: Rules, assessment: Assessment) -> Text {
   var lines: List<Text> = ["{assessment.package}: {weight(assessment.grams)}"]
+  if assessment.country is some(country) {
+    lines.push("")
+    lines.append(country_lines(country, assessment.districts.size))
+  }
+
   for district in assessment.districts {
     lines.push("")
     lines.append(district_lines(assessment, district))
@@ -25,6 +31,15 @@ pub fn text(rules: Rules, assessment: Assessment) -> Text {
 
   // Names come from other people's files, and mustn't be able to forge a line or drive a terminal.
   lines.map(line => printf.replace_control_chars(line) + "\n").join("")
+}
+
+fn country_lines(country: Country, district_count: Size) -> List<Text> {
+  averages =
+    "{weight(country.recovered_grams)} recovered, {weight(country.discarded_grams)} discarded"
+  grades = country.grades.map(
+    tally => "Grade {tally.grade}: {tally.districts} of {district_count} districts, population {tally.population}"
+  )
+  ["Whole country, population {country.population}: on average {averages}"] + indented(grades)
 }
 
 fn district_lines(assessment: Assessment, result: DistrictResult) -> List<Text> {

@@ -4,7 +4,7 @@ import json
 import os
 import subprocess
 import sys
-from decimal import Decimal
+from decimal import ROUND_HALF_UP, Decimal
 from pathlib import Path
 
 DISTRICTS = 346
@@ -53,3 +53,22 @@ assert [(change["part"], change["material"]) for change in changes] == [
     ("glue 0", "wash-off glue"),
     ("bottle 0", "HDPE"),
 ], changes
+
+# With populations, all of that stays as it is, and the country is summed up too.
+for number, district in enumerate(rules["districts"]):
+    district["population"] = 100_000_000 - number
+Path("rules.json").write_text(json.dumps(rules))
+printed = subprocess.check_output([os.environ["PROGRAM"], "rules.json", "pack.json", "--json"])
+populated = json.loads(printed, parse_float=Decimal)
+country = populated.pop("country")
+assert populated == assessment
+
+people = [district["population"] for district in rules["districts"]]
+assert country["population"] == sum(people)
+for field in ("recovered_grams", "discarded_grams"):
+    weighted = sum(found[field] * count for found, count in zip(assessment["districts"], people))
+    assert country[field] == (weighted / sum(people)).quantize(Decimal("0.001"), ROUND_HALF_UP), field
+
+assert country["grades"] == [{"grade": grade, "districts": 0, "population": 0} for grade in "ABC"] + [
+    {"grade": "F", "districts": DISTRICTS, "population": sum(people)}
+], country["grades"]
