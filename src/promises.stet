@@ -1,6 +1,7 @@
 // The rules that `assess` is proved to keep. They're stated of just what it's given and what it
 // returns, so they don't rely on any of the steps between.
 import ./blame { Fault }
+import ./country { Country, GradeTally }
 import ./design { Attachment, Design, Part }
 import ./input { Grams }
 import ./planning { Plan }
@@ -358,4 +359,49 @@ pub spec fn is_kept(scale: [Grade], plan: Plan, before: Assessment, after: Asses
   plan.grams == after.grams
     and plan.districts == moves_between(before, after)
     and sums_up_moves(scale, plan)
+}
+
+// How many people live in the district at a position.
+pub spec fn people_in(rules: Rules, index: Int) -> Int {
+  rules.tables.districts.get(index)?.population else 0
+}
+
+// Adds up a figure of each district's result, once for every person who lives there.
+pub spec fn sum_by_person(
+  rules: Rules,
+  results: [DistrictResult],
+  figure: fn(DistrictResult) -> Int,
+) -> Int {
+  range_list(0, results.size).sum(index => figure(results[index]) * people_in(rules, index))
+}
+
+// Each grade on the scale has just the districts that get it, and their people.
+pub spec fn tallies_grades(rules: Rules, results: [DistrictResult], tallies: [GradeTally]) -> Bool {
+  opaque
+  tallies.size == rules.tables.grades.size and every rank, tally in tallies {
+    tally.grade == rules.tables.grades[rank].name
+      and tally.districts == results.count(found => found.grade == tally.grade)
+      and tally.population
+        == sum_by_person(rules, results, found => if found.grade == tally.grade { 1 } else { 0 })
+  }
+}
+
+// No district and no person is left out, or counted twice.
+pub spec fn counts_everyone_once(rules: Rules, country: Country) -> Bool {
+  opaque
+  districts = rules.tables.districts
+  country.population == districts.sum(district => district.population else 0)
+    and country.grades.sum(tally => tally.population) == country.population
+    and country.grades.sum(tally => tally.districts) == districts.size
+}
+
+// Each weight is within half a milligram of its exact average. At just a half, the recovered weight
+// is above it and the discarded weight below.
+pub spec fn averages_weights(rules: Rules, results: [DistrictResult], country: Country) -> Bool {
+  opaque
+  people = country.population
+  recovered = sum_by_person(rules, results, found => found.recovered_grams.units)
+  discarded = sum_by_person(rules, results, found => found.discarded_grams.units)
+  -people < 2 * (country.recovered_grams.units * people - recovered) <= people
+    and -people <= 2 * (country.discarded_grams.units * people - discarded) < people
 }

@@ -112,6 +112,19 @@ pub fn assess(rules: Rules, design: Design, aim: Aim? = none) -> Assessment fail
     }
   }
 
+  claim if succeeds {
+    every district in rules.tables.districts {
+      (result.country is none) == (district.population is none)
+    }
+  }
+
+  claim if succeeds and result.country is some(summary) {
+    summary.recovered_grams + summary.discarded_grams == result.grams
+      and promises.averages_weights(rules, result.districts, summary)
+      and promises.tallies_grades(rules, result.districts, summary.grades)
+      and promises.counts_everyone_once(rules, summary)
+  }
+
   claim if succeeds { (result.plan is none) == (aim is none) }
   claim if succeeds and result.plan is some(plan) { promises.respects_parts(design, plan) }
 

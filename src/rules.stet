@@ -79,6 +79,9 @@ pub type Rules { pub readonly tables: Tables }
   claim input.are_distinct(@tables.districts.map(district => Text(district.name)))
   claim input.are_distinct(@tables.grades.map(grade => Text(grade.name)))
   claim is_best_first(@tables.grades)
+  claim not @tables.districts.is_empty()
+  claim (every district in @tables.districts { district.population is none })
+    or every district in @tables.districts { district.population is some(people) and people > 0 }
 
 spec fn is_best_first(scale: [Grade]) -> Bool {
   every worse in 0..scale.size {
