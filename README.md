@@ -3,7 +3,7 @@
 A library, with a small command, that follows a package's parts through each district's collection,
 sorting and washing. It gives a grade for each district, the parts that are responsible for the
 losses, and the single substitutions that would raise a grade. Given a grade to aim at, it plans the
-fewest changes that reach it.
+fewest changes that reach it. Given the districts' populations, it sums up the whole country.
 
 ## Running it
 
@@ -46,6 +46,37 @@ pub fn grades(rules_json: Str, design_json: Str) -> List<Text> {
 
 Each of those calls fails with an `input.Invalid` that says where the mistake is. To skip JSON, build
 a `Design` yourself, and pass a `Tables` to `Rules.new`.
+
+## The whole country
+
+If the rules give each district a `population`, as in `{"name": "Putre", "population": 2500, …}`, the
+report begins with a summary. The example's rules have none. With 250,000 people in Ñuñoa, 170,000 in
+Valdivia and 2,500 in Putre, the example bottle with wash-off glue gets:
+
+    Water bottle, 1.5 L: 31.4 g
+
+    Whole country, population 422500: on average 29.136 g recovered, 2.264 g discarded
+      Grade A: 1 of 3 districts, population 250000
+      Grade B: 1 of 3 districts, population 170000
+      Grade C: 0 of 3 districts, population 0
+      Grade F: 1 of 3 districts, population 2500
+
+    Ñuñoa: grade A, 30.2 g recovered (96.17%), 1.2 g discarded
+
+The JSON and the library's result then have a `country`:
+
+| Field | What it holds |
+|-|-|
+| `population` | The total |
+| `recovered_grams`, `discarded_grams` | The districts' averages, where each counts in proportion to its population |
+| `grades` | Every `grade` on the scale, best first, with the number of `districts` that get it and their `population` |
+
+The averages are to the nearest milligram. If both end in exactly a half, the recovered weight goes up
+and the discarded weight goes down, so that they still add up to the package's weight. A district that's
+held down counts under the grade that it's held down to.
+
+The summary is of the design as given, even with an aim, and the country gets no grade of its own.
+Populations change nothing else: to a substitution or a plan, a village counts as much as a city.
 
 ## Planning for a grade
 
@@ -114,7 +145,7 @@ One core takes about four times as long.
 | `materials` | Each material's density, in g/mL |
 | `roles` | Each kind of part, and the materials that may be suggested for it |
 | `methods` | Each way to attach parts, and the methods that may be suggested instead |
-| `districts` | Each district's `services`. A service `collects` some materials, and sends them `to` a destination |
+| `districts` | Each district's `services`. A service `collects` some materials, and sends them `to` a destination. A district may have a `population`, a whole number from 1 to 100,000,000. Either every district has one, or none does |
 | `stages` | A stage `breaks` some methods and `dissolves` some materials. Each piece that's left then takes the first of the `routes` whose test it passes, or goes to `otherwise` |
 | `streams` | The materials that each stream `recovers`, and the percentage by weight that it `tolerates` of others. More than that, or any of an unlisted material, spoils it |
 | `grades` | The scale, best first. Each starts `from_percent` of the weight recovered, and the last from 0 |
@@ -175,6 +206,14 @@ and most of their terms are in [src/promises.stet](src/promises.stet).
 - A part that's lost to a spoiled stream is blamed on each part there whose material is over that
   stream's limit. No other part is said to contaminate it.
 
+Proved of the country's summary, against the districts' results in the same assessment:
+
+- There's a summary just when the districts have populations, and its population is their total.
+- It lists the scale's grades in order, each with just the districts that get it and their people. Those
+  add up to all the districts and all the people.
+- Each weight is the average by population, rounded as described above, and the two add up exactly to
+  the package's weight.
+
 Proved of a design's assessment together with its redesign's:
 
 - If a member makes a suggested substitution and has the new design assessed, some grade rises. The
@@ -219,6 +258,7 @@ Only tested, on generated rules and designs, and mostly against a plain model:
   changes make.
 - That the search's quick grading of many districts gives the same grades and weights.
 - That listing an attachment twice changes nothing.
+- That populations change no district's result, substitution or plan, and that an aim changes no summary.
 
 Reading the files, what they're refused for and what the command prints are only tested on examples.
 For covers that go round in a ring or aren't joined, the examples are the ways to lay out four parts.
