@@ -39,6 +39,12 @@ pub fn find(rules: Rules, package: Package, outcomes: [Outcome]) -> List<Substit
       was_tried(rules, package, grades_of(outcomes), substitution)
     }
 
+    // Without this, the claim on what's permitted takes the prover's longer search.
+    invariant every substitution in found {
+      substitution.change is not :leave_out(_)
+        and promises.is_permitted(package.parts, substitution.change)
+    }
+
     tried = compare(rules, change, changed, outcomes)
     if not tried.raises.is_empty() { found.push(tried) }
   })
