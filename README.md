@@ -185,22 +185,28 @@ may change. One with `"optional": true` may be left out by a plan, even if it's 
 
 ## What's proved, and what's tested
 
-Proved of every assessment that `assess` returns, in every district. The claims are on that function,
-and most of their terms are in [src/promises.stet](src/promises.stet).
+The proofs are about the values that the library's `assess` returns, and not about files or printed
+reports. They say nothing of a call that's refused or that panics. They show that a grade is right for
+where the parts ended, but **that each piece ends in the right place is only tested**. Most of their
+terms are in [src/promises.stet](src/promises.stet).
+
+Proved in every district:
 
 - Recovered and discarded weights add up exactly to the weight of the design's parts, and the
   recovered weight is that of the parts that are marked as recovered.
 - Two parts that the design attaches take the same service, and the same stages up to one that breaks
   their attachment or dissolves either. If none does, they end in the same place.
-- No part is marked as recovered unless one of the district's services collects its material.
+- No part is marked as recovered unless one of the district's services collects its material. Any
+  service counts, even one that discards all that it collects.
 - A part is recovered exactly when it ends in a stream that recovers its material, the district
   collects that material, and nothing that the package sends there is over the stream's limit.
 - The contaminations are just the materials that are over a stream's limit, with their true weights.
 - Where the package spoils no stream, or the rules give no grade for that, its grade is the first on
   the scale whose threshold it reaches, with no rounding. Otherwise it's the worse of that one and
   `best_grade_if_spoiling`. It never gets a grade whose threshold it misses.
-- A grade is said to be held down just when that lowered it: from the grade that the weight earned, by
-  just the parts that are in a stream which gets too much of their material, in the design's order.
+- A grade is said to be held down just when spoiling a stream lowered it. The result then gives the
+  grade that the weight earned, and just the parts whose material is over their stream's limit, in the
+  design's order.
 - Every lost part is blamed on at least one of the package's parts, and no recovered part is listed
   as lost.
 - A part that's lost to a spoiled stream is blamed on each part there whose material is over that
@@ -214,49 +220,43 @@ Proved of the country's summary, against the districts' results in the same asse
 - Each weight is the average by population, rounded as described above, and the two add up exactly to
   the package's weight.
 
-Proved of a design's assessment together with its redesign's:
+Proved of substitutions:
 
 - If a member makes a suggested substitution and has the new design assessed, some grade rises. The
-  grades that rise or fall on the scale are just those that were listed, with the listed grades and
-  weights.
-- A plan's design is accepted. Assessing it gives just the plan's weight, and its grade and recovered
-  weight in every district, and the plan's `from` grades are the first assessment's. The districts that
-  are called short are just those below the aim.
-- No grade is lower under a plan. This holds because it's checked on every call.
+  grades that rise or fall are just those that were listed, with the listed grades and weights.
+- None changes a fixed part's material, or leaves a part out.
 
-Proved of what `assess` suggests:
+Proved of plans:
 
-- No substitution or plan lists a change to a fixed part's material. No substitution leaves a part out,
-  and a plan only leaves out optional ones.
-- A plan's design still has every part that isn't optional, and any fixed part in it is unchanged.
 - There's a plan just when there's an aim.
+- Assessing the plan's `design` gives just the weights and grades that the plan promised. Its `from`
+  grades are those of the design as given, and the districts that it calls short are just those that
+  end below the aim. That making the listed changes by hand gives that same design is only tested.
+- The plan's design is accepted, and no grade is lower under it. These two hold because they're checked
+  on every call.
+- A plan never changes a fixed part's material, and only leaves out optional parts. That's so of both
+  its list of changes and its design.
 
-Proved of the search for a plan:
+Two rules are only proved of one step inside `assess`, and rest on tests for the remainder:
 
-- It stays within the limit, and misses no combination of the changes on offer. By its own scores, no
-  allowed one has more districts at the aim, or as many with fewer changes, or ties on both and discards
-  less. Which changes are on offer, which combinations are allowed and how they're scored are only
-  tested, and so the rule that no allowed plan is better rests on those tests too.
+- **No allowed plan is better than the one given, which keeps to the limit on changes.** It's proved
+  that the search keeps to the limit that it's handed, and misses no combination that scores better: by
+  more districts at the aim, then fewer changes, then less weight discarded. It's only tested that it's
+  handed the member's limit and the right changes, that it allows and scores each combination rightly,
+  and that its choice becomes the plan.
+- **A part of which nothing shows is never blamed for what an optical sorter sees.** It's proved that
+  the step which picks the parts to blame from a piece only picks parts that show. It's only tested that
+  it's handed the right piece, and that just those parts are then blamed.
 
-Proved of the parts that are picked out of a piece for what a test of looks sees:
-
-- Each has more surface than the parts that cover it, so something of it shows. That this is the
-  right piece, and that just those parts are then blamed, is only tested.
-
-The proofs stop at the library's values, and say nothing of a call that's refused or that panics.
-They show that a grade is right for where the parts ended. That each piece ends in the right place is
-only tested.
-
-Only tested, on generated rules and designs, and mostly against a plain model:
+Also only tested, on generated rules and designs, and mostly against a plain model:
 
 - Which service and route a piece takes, and that attachments do break.
 - Which parts are blamed for holding a contaminant on, for sending a piece the wrong way or for not
   being recovered, and the weight that's put down to each part.
 - That every offered substitution that raises a grade is suggested, no other is, and their order.
 - That a valid design is accepted, including one with a suggested substitution.
-- That the plan is the best of all that are allowed, ties included, and that its design is what its
-  changes make.
-- That the search's quick grading of many districts gives the same grades and weights.
+- That of two plans which score the same, the one with the earlier change is given.
+- That a plan's design gets the same grades once it's been saved as JSON and read back.
 - That listing an attachment twice changes nothing.
 - That populations change no district's result, substitution or plan, and that an aim changes no summary.
 
