@@ -1,5 +1,62 @@
 # Reviews
 
+## 2027-01-09, second review, of c42012f
+
+**One bug found.** A part is given as name (role, material, grams, size in mm, surface in cm²).
+
+### Bug: at a stage with several routes, the wrong part can take all the blame
+
+**Input.** Take the example's rules, and have the optical sorter throw out any PVC among the pieces that
+it doesn't recognise, and wash the others. That is, add `{"when": {"contains": ["PVC"]}, "to": "discard"}`
+as its last route, and make its `otherwise` `{"stage": "PET wash"}`. The design is bottle (body, PET, 28,
+90, 850), sleeve (label, paper, 1, 90, 600, covers the bottle) and seal (liner, PVC, 0.2, 26, 0). The
+sleeve joins the bottle by shrink fit, and the seal joins it by bond.
+
+**Right answer.** In Ñuñoa, the seal is named for sending the piece the wrong way. SPEC.md promises "the
+parts responsible for losses", and NOTES.md blames "the parts that tipped the test". The test that
+discards this piece is the one for PVC. Without the seal, the package gets an A (28 g), sleeve and all.
+Without the sleeve, it still gets an F (0 g).
+
+**What it did.** It gives F, and blames only the sleeve, in the report and in the JSON. A member who
+drops the sleeve gains nothing.
+
+    Responsible:
+      sleeve sends its piece the wrong way at optical sorter, losing 29.2 g (bottle, sleeve, seal)
+
+Give the PVC test a stage of its own, just after the sorter, and every piece ends as before, but only
+the seal is blamed. Grades, weights and the suggested HDPE seal are right either way.
+
+It also happens with other tests. In the example's rules, give the bale breaker two routes instead:
+`smaller_than` 50 to the PET wash, and then `contains` steel to the steel scrap. Screw cap (cap, PET, 2,
+30, 20) to that bottle, and bond spring (liner, steel, 0.5, 8, 0) to the cap. The spring pulls both into
+the scrap, but Ñuñoa has "bottle sends its piece the wrong way at bale breaker, losing 2 g (cap)".
+
+### What else was tried
+
+- 30,000 generated designs, on the example's rules and on generated ones, against a new model. Each
+  part's service, stages and fate, the contaminations and the blame matched, and so did each district's
+  first line in the report. The model copied the program's choice of test to blame, so it missed the bug.
+- Shuffling those designs' parts, attachments and districts changed no grade, fate or blame.
+- Ten everyday packages, read by hand. Names with line breaks, escapes and wide letters, grades that look
+  alike, two tests in one route, nulls and huge numbers. Each was read rightly, or refused with a message.
+- In 346 districts, a box of tea bags with 401 parts took 18 s, and a chain of 200 parts took 6 s.
+
+### For the owner to decide
+
+These follow README.md or NOTES.md, and add to the six in the review below. They use the example's rules.
+
+1. **A sleeve that's said to cover a small band hides no bottle.** Shrink band (label, paper, 0.1, 20, 10)
+   and sleeve (label, paper, 1, 90, 800) onto the bottle above. If the sleeve covers the bottle, Ñuñoa
+   gives F. If it covers the band, as it also does, Ñuñoa gives A with no warning. That a part covers one
+   other was decided earlier. Should a part that's larger than the one it covers get a warning?
+2. **A pump is blamed for a loss that its spring causes.** Screw pump (cap, PP, 15, 60, 60) to the bottle,
+   and Ñuñoa recovers all 43 g. Bond the spring above to the pump, and it recovers none. The spring is
+   blamed for just the bottle's 28 g, and "pump isn't recovered, losing 15 g", since PP isn't the piece's
+   main material. Should the spring answer for both?
+3. **Rules that offer many materials make a plan slow.** Let every role offer all ten materials. With a
+   plan of three changes, ten parts in 346 districts that all differ took 19 s in four pieces, and 55 s
+   all loose, against the ten seconds that were asked for. In districts of three kinds, either took 1 s.
+
 ## 2027-01-09, of 3b65fe7
 
 **No bug found.**
