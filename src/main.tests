@@ -8,10 +8,22 @@ fn with_tool(scene: fn()) {
 }
 
 const bottle_report: Str = embed "../example/bottle.txt"
+const bottle_result: Str = embed "../example/bottle.result.json"
+const sleeved_report: Str = embed "../example/sleeved-bottle.txt"
+const sleeved_result: Str = embed "../example/sleeved-bottle.result.json"
 
 test "the example bottle's report" with scenarios {
   with_tool(() => {
     expect run_command("rules bottle") == CommandResult { stdout: bottle_report }
+    expect run_command("rules bottle --json") == CommandResult { stdout: bottle_result }
+  })
+}
+
+test "the example yoghurt drink's report" with scenarios {
+  with_tool(() => {
+    write_file("sleeved", samples.sleeved_json)
+    expect run_command("rules sleeved") == CommandResult { stdout: sleeved_report }
+    expect run_command("rules sleeved --json") == CommandResult { stdout: sleeved_result }
   })
 }
 
