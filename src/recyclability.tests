@@ -236,3 +236,30 @@ test "every contaminant holds a grade down, even one that costs no other part it
   design.attachments.push(Attachment { part: "foil", to: "cap", method: "bond" })
   expect grades_allowing("C", design)[1] == ("C", HeldDown { from: "A", by: ["foil", "liner"] })
 }
+
+test "a rubbish truck recovers nothing, and only takes what no other service will" {
+  rules = samples.rules_with_trucks(are_first: each(false, true))
+  results = assess(rules, samples.bottle_with([("glue", "wash-off glue")])).districts
+  expect results.map(result => (result.grade, result.recovered_grams))
+    == [("A", 30.2), ("B", 28), ("F", 0)]
+
+  (valdivia, putre) = (results[1], results[2])
+  expect valdivia.parts.all(part => part.service == "punto limpio")
+  expect valdivia.parts[1].fate == :not_collected("polyolefin flake")
+  expect putre.parts.map(part => part.fate) == List.filled(4, Fate.rejected("rubbish truck"))
+}
+
+test "a rubbish truck doesn't change what a member is advised to do" {
+  rules = samples.rules_with_trucks(are_first: each(false, true))
+  assessment = assess(rules, samples.bottle(), Aim { grade: "A" })
+  change = samples.recast("glue", "hot melt", "wash-off glue")
+  raises: List<GradeChange> = [
+    GradeChange { district: "Ñuñoa", from: "F", to: "A", recovered_grams: 30.2 },
+    GradeChange { district: "Valdivia", from: "F", to: "B", recovered_grams: 28 },
+  ]
+  expect assessment.substitutions == [Substitution { change, raises, lowers: [] }]
+
+  plan = assessment.plan else panic("there's an aim")
+  expect plan.changes == [change] and plan.districts[..2] == raises
+  expect plan.short == ["Valdivia", "Putre"]
+}

@@ -1,6 +1,6 @@
 // Sample input that the tests share.
 import ./design { Attachment, Design, Package, Part, Weight }
-import ./rules { District, Rules }
+import ./rules { District, Rules, Service }
 import ./substitution { Change, MaterialChange, MethodChange, Omission }
 
 pub const rules_json: Str = embed "../example/rules.json"
@@ -28,6 +28,17 @@ pub fn populated_json(
   }
 
   source
+}
+
+// The example rules, where each district also lists a truck that discards every material.
+pub fn rules_with_trucks(are_first: Bool) -> Rules {
+  var tables = copy example_rules().tables
+  truck = Service { name: "rubbish truck", collects: tables.materials.keys(), to: :discard }
+  for edit district in tables.districts {
+    district.services.insert(if are_first { 0 } else { district.services.size }, truck)
+  }
+
+  Rules.new(tables)
 }
 
 // A PET bottle with a PP cap, and a paper label that's stuck on with hot melt.
