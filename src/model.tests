@@ -59,8 +59,8 @@ fn endings_of(tables: Tables, district: District, design: Design) -> List<Ending
   var endings = List<Ending>()
   for parts in pieces(design.parts, design.attachments) {
     piece = Piece { parts, holding: design.attachments, service: none, visits: [] }
-    if district.services.first_where(service => service.collects.has(heaviest(parts)))
-        is some(service) {
+    takers = district.services.filter(service => service.collects.has(heaviest(parts)))
+    if takers.min_by(service => service.to == :discard) is some(service) {
       endings += carry(tables, Piece { ..piece, service: service.name }, service.to, service.name)
     } else {
       endings += ended(piece, :left_behind)
@@ -190,10 +190,13 @@ fn judged(
 ) -> Fate {
   :recovered(name) = ending.fate else return ending.fate
   if not tables.streams[name].recovers.has(ending.part.material) { return :wrong_stream(name) }
-  if not district.services.flat_map(service => service.collects).has(ending.part.material) {
-    return :not_collected(name)
-  }
+  collected = district.services.flat_map(service => if service.to == :discard {
+    []
+  } else {
+    service.collects
+  })
 
+  if not collected.has(ending.part.material) { return :not_collected(name) }
   if contaminations.map(found => found.stream).has(name) { :spoiled(name) } else { ending.fate }
 }
 

@@ -101,11 +101,15 @@ pub spec fn verdict(
   is_spoiled: Bool,
 ) -> Fate {
   if not stream.recovers.has(material) { return :wrong_stream(name) }
-  if not district.services.any(service => service.collects.has(material)) {
-    return :not_collected(name)
-  }
-
+  if not is_collected(district, material) { return :not_collected(name) }
   if is_spoiled { :spoiled(name) } else { :recovered(name) }
+}
+
+// One of the district's services takes the material to a stage or a stream.
+pub spec fn is_collected(district: District, material: Text) -> Bool {
+  any service in district.services {
+    service.collects.has(material) and service.to is :stage(_) | :stream(_)
+  }
 }
 
 // The parts whose fates are in a stream.

@@ -61,9 +61,7 @@ pub fn evaluate(rules: Rules, district: District, package: Package) -> Outcome {
       })
 
   claim every position, part in package.parts {
-    if result.fates[position] is :recovered(_) {
-      district.services.any(service => service.collects.has(part.material))
-    }
+    if result.fates[position] is :recovered(_) { promises.is_collected(district, part.material) }
   }
 
   // A part is recovered exactly when nothing stands in its way.
@@ -72,7 +70,7 @@ pub fn evaluate(rules: Rules, district: District, package: Package) -> Outcome {
       == (result.trace.journeys[position].place is :sent(:stream(name))
         and rules.tables.streams.get(name) is some(stream)
         and stream.recovers.has(part.material)
-        and district.collects(part.material)
+        and promises.is_collected(district, part.material)
         and is_clean(stream, arrivals(name, package.parts, result.trace.journeys)))
   }
 

@@ -245,7 +245,7 @@ spec fn is_sound(district: District, parts: [Part], total: Grams, found: Distric
       })
     and every position, part in parts {
       if found.parts[position].fate is :recovered(_) {
-        district.services.any(service => service.collects.has(part.material))
+        promises.is_collected(district, part.material)
       }
     }
 }

@@ -198,6 +198,34 @@ test "listing attachments again, either way round, changes nothing" (seed: u16, 
   })
 }
 
+// All of an assessment, but for how each lost part came to be lost.
+fn apart_from_ways_lost(take assessment: Assessment) -> Assessment {
+  for edit result in assessment.districts {
+    result.parts.retain(part => part.fate is :recovered(_))
+  }
+
+  assessment
+}
+
+test "services that only discard change no grade, weight, blame, substitution or plan" (seed: u16) {
+  set_time_limit(120s)
+  for_worlds(seed, (rules, design) => {
+    aim = Aim { grade: rules.tables.grades[0].name, max_changes: 1 + Int(seed) % 2 }
+    expect apart_from_ways_lost(assess(worlds.with_trucks(rules, u32(seed)), design, aim))
+      == apart_from_ways_lost(assess(worlds.without_trucks(rules), design, aim))
+  })
+}
+
+test "a piece takes the model's service, however many only discard" (seed: u16) {
+  for_worlds(seed, (given, design) => {
+    rules = worlds.with_trucks(given, u32(seed))
+    for index, result in assess(rules, design).districts {
+      expect result.parts
+        == model.expected(rules.tables, rules.tables.districts[index], design).parts
+    }
+  })
+}
+
 test "the generated worlds reach every fate and every fault" {
   var seen = Set<Text>()
   for seed in 0..1000 {

@@ -1,6 +1,7 @@
 // The tables that the association supplies, and the check that they fit together.
 import json { Json }
 import ./input { Density, Invalid, Length, Name, Share, named }
+import ./promises
 
 const max_population = 100_000_000
 
@@ -63,10 +64,17 @@ pub Tables is Json
 pub District is Json { null_is_none = false }
 
 pub fn District.collects(self, material: Str) -> Bool {
+  claim result == promises.is_collected(self, material)
+
   @services.any(service => service.collects.has(material))
 }
 
 pub fn District.service_for(self, material: Str) -> read Service? {
+  // Nothing is thrown away or left behind while a service would take it to a stage or a stream.
+  claim (result is some(service) and service.to != :discard)
+    == promises.is_collected(self, material)
+  claim if result is some(service) { @services.has(service) and service.collects.has(material) }
+
   @services.first_where(service => service.collects.has(material))
 }
 

@@ -31,6 +31,34 @@ pub fn populated(rules: Rules, seed: u32) -> Rules {
   Rules.new(tables) catch e { panic("{e}") }
 }
 
+// The same rules, with none of the services that go straight to :discard.
+pub fn without_trucks(rules: Rules) -> Rules {
+  var tables = copy rules.tables
+  for edit district in tables.districts {
+    district.services.retain(service => service.to != :discard)
+  }
+
+  Rules.new(tables) catch e { panic("{e}") }
+}
+
+// The same rules, with up to three more such services anywhere in each district's list.
+pub fn with_trucks(rules: Rules, seed: u32) -> Rules {
+  var rng = random.new(u64(seed)), tables = copy rules.tables
+  for edit district in tables.districts {
+    for number in 0..rng.below(4) {
+      truck = Service {
+        name: "truck {number}",
+        collects: some_of(edit rng, materials, 65),
+        to: :discard,
+      }
+
+      district.services.insert(rng.below(district.services.size + 1), truck)
+    }
+  }
+
+  Rules.new(tables) catch e { panic("{e}") }
+}
+
 // One piece of the example's materials, in which most parts cover another. The worlds seldom have
 // so many layers.
 pub fn layered_design(seed: u32) -> Design {
