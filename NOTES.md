@@ -26,13 +26,16 @@
 14. The country's summary counts every district and its people once, under the grade that the package
     gets there.
 15. Populations change no district's result, no substitution and no plan.
+16. Adding, moving or removing a service that goes straight to `"discard"` changes no grade, recovered
+    weight, blame, substitution or plan.
 
 ## Other rules
 - The association's stages, limits, services and grade scale are all input. Those in example/ are
   made up, and shouldn't be used to advise anyone.
-- Nobody takes a package apart at home. Each piece goes whole to the district's first service that
-  collects its main material, and is left behind if there's none. Sorting by hand is a stage.
-- A district collects a material if any of its services does, even one that the part didn't take.
+- Nobody takes a package apart at home. Each piece goes whole to one service, as README.md says.
+  Sorting by hand is a stage.
+- A district collects a material if any of its services takes it to a stage or a stream, even one that
+  the part didn't take.
 - A part is never split: all of it is recovered, or none.
 - A wanted part that's still attached to a tolerated one is recovered. The tolerated one is discarded.
 - Contamination is judged on one package: a contaminant's share is taken of what this package sends

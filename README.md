@@ -154,6 +154,12 @@ One core takes about four times as long.
 A *piece* is a set of parts that are still attached. A destination is `{"stage": NAME}`,
 `{"stream": NAME}` or `"discard"`, and a stage can only lead to one that's listed after it.
 
+A piece takes the first service that collects its main material and goes to a stage or a stream. Failing
+that, it's discarded at the first that lists the material and goes straight to `"discard"`, such as a
+rubbish truck, or else it's left behind. A rubbish truck never makes a material count as collected, so
+listing one changes no grade. **Any other service counts, whatever happens later,** even if its stage
+discards everything. So send a truck straight to `"discard"`, and not to a stage for the landfill.
+
 | A route's test | A piece passes if |
 |-|-|
 | `{"made_of": [MATERIAL…]}` | its main material, the one that weighs most, is listed |
@@ -196,8 +202,8 @@ Proved in every district:
   recovered weight is that of the parts that are marked as recovered.
 - Two parts that the design attaches take the same service, and the same stages up to one that breaks
   their attachment or dissolves either. If none does, they end in the same place.
-- No part is marked as recovered unless one of the district's services collects its material. Any
-  service counts, even one that discards all that it collects.
+- No part is marked as recovered unless one of the district's services takes its material to a stage or
+  a stream. That's what it means here for a district to collect a material.
 - A part is recovered exactly when it ends in a stream that recovers its material, the district
   collects that material, and nothing that the package sends there is over the stream's limit.
 - The contaminations are just the materials that are over a stream's limit, with their true weights.
@@ -258,6 +264,7 @@ Also only tested, on generated rules and designs, and mostly against a plain mod
 - That of two plans which score the same, the one with the earlier change is given.
 - That a plan's design gets the same grades once it's been saved as JSON and read back.
 - That listing an attachment twice changes nothing.
+- That services which go straight to `"discard"` change no grade, weight, blame, substitution or plan.
 - That populations change no district's result, substitution or plan, and that an aim changes no summary.
 
 Reading the files, what they're refused for and what the command prints are only tested on examples.

@@ -78,8 +78,8 @@ spec fn can_part(stage: Stage, package: Package, link: Link) -> Bool {
   }
 }
 
-// Nobody takes a package apart at home, so each piece goes whole to the first service that collects
-// its main material.
+// Nobody takes a package apart at home, so each piece goes whole to the service for its main
+// material.
 fn collect(district: District, package: Package) -> Trace {
   claim result.intact == package.links and result.journeys.size == package.parts.size
   claim every link in package.links { result.journeys[link.from] == result.journeys[link.to] }

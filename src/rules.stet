@@ -66,7 +66,7 @@ pub District is Json { null_is_none = false }
 pub fn District.collects(self, material: Str) -> Bool {
   claim result == promises.is_collected(self, material)
 
-  @services.any(service => service.collects.has(material))
+  @services.any(service => service.takes_for_recovery(material))
 }
 
 pub fn District.service_for(self, material: Str) -> read Service? {
@@ -75,7 +75,14 @@ pub fn District.service_for(self, material: Str) -> read Service? {
     == promises.is_collected(self, material)
   claim if result is some(service) { @services.has(service) and service.collects.has(material) }
 
-  @services.first_where(service => service.collects.has(material))
+  @services.first_where(service => service.takes_for_recovery(material))
+    else @services.first_where(service => service.collects.has(material))
+}
+
+// A service that goes straight to :discard is a rubbish truck. Any other counts, whatever happens
+// to a piece later.
+fn Service.takes_for_recovery(self, material: Str) -> Bool {
+  @to is not :discard and @collects.has(material)
 }
 
 pub fn Grade.is_at_least(self, other: Grade) -> Bool { @from_percent >= other.from_percent }
