@@ -1,6 +1,8 @@
 import ./design { Area, Attachment, Design }
+import ./input { Grams }
 import ./recovery
 import ./recyclability { Responsibility }
+import ./rules { Route }
 import ./samples
 
 // Returns the names and faults of the parts that are responsible for the loss of one.
@@ -168,4 +170,64 @@ test "a body that isn't collected answers for what's attached to it" {
 
 test "a cap that isn't collected answers for itself" {
   expect blamed("Valdivia", samples.bottle(), "cap") == [("cap", :unrecovered)]
+}
+
+// The grade and the recovered weight in Ñuñoa, and each part that's responsible with what it loses.
+fn in_nunoa(rules: Rules, design: Design) -> (Text, Grams, List<(Text, Fault, List<Text>, Grams)>) {
+  result = recyclability.assess(rules, design).districts[0]
+  responsible =
+    result.responsible.map(found => (found.part, found.fault, found.lost_parts, found.lost_grams))
+  (result.grade, result.recovered_grams, responsible)
+}
+
+fn bare_bottle() -> Design {
+  Design { name: "bottle", parts: samples.bottle().parts[..1] }
+}
+
+fn with_cap(take design: Design, cap: Part) -> Design {
+  body = Text(design.parts[0].name)
+  design.parts.push(Part { ..cap, role: "cap" })
+  design.attachments.push(Attachment { part: cap.name, to: body, method: "screw thread" })
+  design
+}
+
+fn small_cap() -> Part {
+  Part { ..samples.part("cap", "PET", 2), size_mm: 30, surface_cm2: 20 }
+}
+
+fn spring() -> Part {
+  Part { ..samples.part("spring", "steel", 0.5), role: "liner", size_mm: 8, surface_cm2: 0 }
+}
+
+test "a seal that has a bottle thrown out is named, and not the sleeve that only hid it" {
+  var tables = copy samples.example_rules().tables
+  tables.stages[2].routes.push(Route { when: :contains(["PVC"]), to: :discard })
+  tables.stages[2].otherwise = :stage("PET wash")
+  seal = Part { ..samples.part("seal", "PVC", 0.2), role: "liner", size_mm: 26, surface_cm2: 0 }
+  var design = with_bonded(with_band(bare_bottle(), "sleeve", "paper", 600), seal, "bottle")
+  design.parts[1].size_mm = 90
+
+  expect in_nunoa(Rules.new(tables), design)
+    == ("F", 0, [("seal", :diverts("optical sorter"), ["bottle", "sleeve", "seal"], 29.2)])
+  expect in_nunoa(samples.example_rules(), design)
+    == ("F", 0, [("sleeve", :diverts("optical sorter"), ["bottle", "sleeve", "seal"], 29.2)])
+}
+
+test "a bottle isn't blamed for keeping its cap off a screen, if a spring then loses both" {
+  var tables = copy samples.example_rules().tables
+  tables.stages[0].routes = [
+    Route { when: :smaller_than(50), to: :stage("PET wash") },
+    Route { when: :contains(["steel"]), to: :stream("steel scrap") },
+  ]
+  design = with_bonded(with_cap(bare_bottle(), small_cap()), spring(), "cap")
+  expect in_nunoa(Rules.new(tables), design)
+    == (
+      "F",
+      0,
+      [
+        ("spring", :diverts("bale breaker"), ["bottle", "cap"], 30),
+        ("bottle", :contaminates("steel scrap"), ["spring"], 0.5),
+        ("cap", :contaminates("steel scrap"), ["spring"], 0.5),
+      ],
+    )
 }
