@@ -266,21 +266,42 @@ fn body(piece: Piece) -> Part {
     .sorted_by(part => (-part.grams, part.name[..]))[0]
 }
 
-fn missorters(tables: Tables, district: District, part: Part, piece: Piece) -> List<(Text, Fault)> {
-  alone = Piece { parts: [part], holding: [], service: none, visits: [] }
-  for visit in piece.visits.reversed() {
-    ending = carry(tables, alone, :stage(visit.stage), "")[0]
-    if judged(tables, district, ending, []) is not :recovered(_) { continue }
-    if heaviest(visit.parts) != part.material { break }
-    test = stage_named(tables, visit.stage).routes
-      .map(route => route.when)
-      .filter(test => passes(tables, test, visit.parts) != passes(tables, test, [part]))[0]
-    return visit.parts
-      .filter(other => tips(tables, test, visit.parts, other))
-      .map(other => (Text(other.name), Fault.diverts(visit.stage)))
+// A test that a piece was put to, by its stage and its position among that stage's routes.
+data Trial { visit: Visit, step: Size, test: Test }
+
+fn trials(tables: Tables, piece: Piece) -> List<Trial> {
+  var found = List<Trial>()
+  for visit in piece.visits {
+    for step, route in stage_named(tables, visit.stage).routes {
+      found.push(Trial { visit, step, test: route.when })
+      if passes(tables, route.when, visit.parts) { break }
+    }
   }
 
-  [(part.name, :unrecovered)]
+  found
+}
+
+// The part goes on alone, in a plant whose stage has lost the routes that come before the trial's.
+fn would_be_recovered(tables: Tables, district: District, part: Part, trial: Trial) -> Bool {
+  var rest = copy tables
+  for edit stage in rest.stages {
+    if stage.name == trial.visit.stage { stage.routes.remove_range(0, trial.step) }
+  }
+
+  alone = Piece { parts: [part], holding: [], service: none, visits: [] }
+  judged(rest, district, carry(rest, alone, :stage(trial.visit.stage), "")[0], []) is :recovered(_)
+}
+
+fn missorters(tables: Tables, district: District, part: Part, piece: Piece) -> List<(Text, Fault)> {
+  itself: List<(Text, Fault)> = [(part.name, :unrecovered)]
+  all_trials = trials(tables, piece)
+  trial = all_trials.last_where(trial => would_be_recovered(tables, district, part, trial))
+    else return itself
+  sorted = trial.visit.parts
+  if heaviest(sorted) != part.material { return itself }
+  sorted
+    .filter(other => tips(tables, trial.test, sorted, other))
+    .map(other => (Text(other.name), Fault.diverts(trial.visit.stage)))
 }
 
 pub fn tips(tables: Tables, test: Test, piece: [Part], part: Part) -> Bool {

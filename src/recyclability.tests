@@ -14,6 +14,13 @@ fn for_worlds(seed: u16, check: fn(Rules, Design)) {
   }
 }
 
+fn for_branching_worlds(seed: u16, check: fn(Rules, Design)) {
+  for number in 0..worlds_per_seed {
+    (rules, design) = worlds.branching_world(u32(Int(seed) * worlds_per_seed + number))
+    check(rules, design)
+  }
+}
+
 test "every service, route, fate, contamination, weight and grade matches the model's" (seed: u16) {
   for_worlds(seed, (rules, design) => {
     assessment = assess(rules, design)
@@ -141,16 +148,20 @@ test "every loss has a part responsible for it, and nothing else does" (seed: u1
   })
 }
 
+fn blames_in(result: DistrictResult) -> List<model.Blame> {
+  result.responsible.flat_map(found => found.lost_parts.map(lost => model.Blame {
+    lost,
+    culprit: found.part,
+    fault: found.fault,
+  }))
+}
+
+fn in_order(blames: [model.Blame]) -> List<model.Blame> { blames.sorted_by(found => "{found}") }
+
 fn check_blames(rules: Rules, design: Design) {
   for index, result in assess(rules, design).districts {
-    blames = result.responsible.flat_map(found => found.lost_parts.map(lost => model.Blame {
-      lost,
-      culprit: found.part,
-      fault: found.fault,
-    }))
-
     expected = model.blames(rules.tables, rules.tables.districts[index], design)
-    expect blames.sorted_by(found => "{found}") == expected.sorted_by(found => "{found}")
+    expect in_order(blames_in(result)) == in_order(expected)
     expect result.responsible.map(found => -found.lost_grams).is_sorted()
   }
 }
@@ -164,6 +175,29 @@ test "a layered package's losses are blamed on the same parts as in the model" (
   for number in 0..worlds_per_seed {
     check_blames(rules, worlds.layered_design(u32(Int(seed) * worlds_per_seed + number)))
   }
+}
+
+test "losses at stages with many routes are blamed on the same parts as in the model" (seed: u16) {
+  for_branching_worlds(seed, (rules, design) => check_blames(rules, design))
+}
+
+fn check_a_stage_per_route(rules: Rules, design: Design) {
+  split = assess(worlds.with_a_stage_per_route(rules), design)
+  for index, result in assess(rules, design).districts {
+    var blames = blames_in(split.districts[index])
+    for edit found in blames {
+      if found.fault is :diverts(stage) { found.fault = :diverts(stage.cut('/').0) }
+    }
+
+    expect in_order(blames_in(result)) == in_order(blames)
+  }
+}
+
+test "giving each route a stage of its own changes nothing in the blame but the stages' names" (
+  seed: u16,
+) {
+  for_worlds(seed, (rules, design) => check_a_stage_per_route(rules, design))
+  for_branching_worlds(seed, (rules, design) => check_a_stage_per_route(rules, design))
 }
 
 test "the order of the parts and attachments changes no fate and no blame" (seed: u16) {

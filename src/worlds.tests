@@ -24,6 +24,38 @@ pub fn world(seed: u32, district_count: Size = 2) -> (Rules, Design) {
   (rules, some_design(edit rng))
 }
 
+// A world whose stages have many routes, and whose package is all one piece and is always
+// collected. The others seldom give a lost part a second chance at one stage.
+pub fn branching_world(seed: u32) -> (Rules, Design) {
+  var rng = random.new(u64(seed)), tables = some_tables(edit rng, 1)
+  tables.districts[0].services = [
+    Service { name: "kerbside", collects: materials, to: :stage("stage 0") },
+  ]
+  stage_count = tables.stages.size
+  for index, edit stage in tables.stages {
+    for _ in 0..3 { stage.routes.push(some_route(edit rng, index, stage_count)) }
+  }
+
+  rules = Rules.new(tables) catch e { panic("{e}") }
+  (rules, some_piece(edit rng))
+}
+
+// The same plant, with a stage for each route. "sorter" goes on to "sorter/1", "sorter/2" and so
+// on.
+pub fn with_a_stage_per_route(rules: Rules) -> Rules {
+  var stages = List<Stage>()
+  for stage in rules.tables.stages {
+    stages.push(Stage { ..stage, routes: stage.routes.first_items(1) })
+    for step in 1..stage.routes.size {
+      name: Name = "{stage.name}/{step}"
+      stages[stages.size - 1].otherwise = :stage(name)
+      stages.push(Stage { name, routes: [stage.routes[step]], otherwise: stage.otherwise })
+    }
+  }
+
+  Rules.new(Tables { ..rules.tables, stages }) catch e { panic("{e}") }
+}
+
 // The same rules, with a population for each district.
 pub fn populated(rules: Rules, seed: u32) -> Rules {
   var rng = random.new(u64(seed)), tables = copy rules.tables
@@ -106,12 +138,13 @@ fn some_stage(edit rng: Rng, index: Int, stage_count: Int) -> Stage {
     name: "stage {index}",
     breaks: some_of(edit rng, methods, 30),
     dissolves: some_of(edit rng, materials, 8),
-    routes: List.filled_by(rng.below(3), _ => Route {
-      when: some_test(edit rng),
-      to: some_destination(edit rng, index + 1, stage_count),
-    }),
+    routes: List.filled_by(rng.below(3), _ => some_route(edit rng, index, stage_count)),
     otherwise: some_destination(edit rng, index + 1, stage_count),
   }
+}
+
+fn some_route(edit rng: Rng, index: Int, stage_count: Int) -> Route {
+  Route { when: some_test(edit rng), to: some_destination(edit rng, index + 1, stage_count) }
 }
 
 fn some_test(edit rng: Rng) -> Test {
@@ -192,6 +225,17 @@ fn some_design(edit rng: Rng) -> Design {
   for edit part in design.parts {
     part.fixed = rng.below(5) == 0
     part.optional = rng.below(3) == 0
+  }
+
+  design
+}
+
+// A design whose parts are all joined.
+fn some_piece(edit rng: Rng) -> Design {
+  var design = some_design(edit rng)
+  for index in 1..design.parts.size {
+    method = one_of(edit rng, methods)
+    design.attachments.push(Attachment { part: "part {index}", to: "part 0", method })
   }
 
   design
