@@ -18,7 +18,7 @@
 8. A part is only said to contaminate a stream that gets too much of its material.
 9. Where a package spoils a stream, it never gets a better grade than the association allows for that,
    and no package is marked down where it spoils none.
-10. A part of which nothing shows is never blamed for what an optical sorter sees.
+10. A part of which nothing shows is never blamed for what an optical sorter sees, which is a test of looks.
 11. A member who carries out a plan has a design that's accepted, and gets just the grades that were
     promised, none lower than before.
 12. Nothing suggests changing a fixed part's material, or leaving out a part that isn't optional.
@@ -28,6 +28,8 @@
 15. Populations change no district's result, no substitution and no plan.
 16. Adding, moving or removing a service that goes straight to `"discard"` changes no grade, recovered
     weight, blame, substitution or plan.
+17. Giving each of a stage's routes a stage of its own, in the same order, changes nothing in the blame
+    but the stages' names.
 
 ## Other rules
 - The association's stages, limits, services and grade scale are all input. Those in example/ are
@@ -51,9 +53,11 @@
   bottle around it, and a multipack's film hides just one bottle.
 - A spoiled stream is blamed on its contaminants, and on any unwanted part, such as glue, that still
   ties one to a wanted part, alone or as one of a chain.
-- A part that's sorted the wrong way is blamed on the parts that tipped the test, at the last stage
-  from which it would have been recovered alone. That's only so if it was of the piece's main
-  material. Otherwise it answers for itself.
+- A part that's sorted the wrong way is blamed on the parts that tipped the test that counts, at that
+  test's stage. It's the last that the piece was put to, of those from which the part, going on alone,
+  would still have been recovered. If there's none, or the part wasn't of the piece's main material, it
+  answers for itself.
+- A part that tips two tests of one stage is listed once for that stage, with all that it loses there.
 - A piece's body is told by weight, and not by role. So a 9 g steel cap is blamed for pulling a 10 g
   PET bottle into the scrap, but with a 12 g cap the bottle is the misfit, and answers for itself.
 - The parts that tip a test of looks are in README.md. For any other test, they're those that would

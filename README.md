@@ -264,6 +264,7 @@ Also only tested, on generated rules and designs, and mostly against a plain mod
 - That of two plans which score the same, the one with the earlier change is given.
 - That a plan's design gets the same grades once it's been saved as JSON and read back.
 - That listing an attachment twice changes nothing.
+- That giving each route a stage of its own changes nothing in the blame but the stages' names.
 - That services which go straight to `"discard"` change no grade, weight, blame, substitution or plan.
 - That populations change no district's result, substitution or plan, and that an aim changes no summary.
 

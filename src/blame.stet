@@ -7,7 +7,7 @@ import ./journey
 import ./positions { positions_where }
 import ./promises
 import ./recovery { Fate, Outcome }
-import ./rules { Destination, District, Rules }
+import ./rules { Destination, District, Rules, Stage, Test }
 import ./sorting
 
 pub type Fault =
@@ -161,32 +161,49 @@ fn Inquiry.diverters_or_itself(self, position: Size) -> List<Culprit> {
   if diverters.is_empty() { [Culprit { part: position, fault: :unrecovered }] } else { diverters }
 }
 
-// Finds the last stage from which a part could have been recovered on its own, and the other parts
-// that tipped the test there.
+// The parts that tipped the last test from which a part could have been recovered on its own.
 fn Inquiry.diverters(self, position: Size) -> List<Culprit> {
   claim every culprit in result { culprit.fault is :diverts(_) }
 
   part = @package.parts[position]
-  stages = @rules.tables.stages
-  index = @outcome.trace.journeys[position].stages.last_where(
-    index => @is_recoverable_alone(part, index)
-  ) else return []
-  members = @piece_of(position, @outcome.trace.sorted_pieces[index])
-  piece = @parts_at(members)
+  for index in reverse @outcome.trace.journeys[position].stages {
+    stage = @rules.tables.stages[index]
+    members = @piece_of(position, @outcome.trace.sorted_pieces[index])
+    piece = @parts_at(members)
+    test = @last_chance(part, stage, piece) else continue
 
-  // A label that's carried off by its bottle is the misfit, and the bottle isn't at fault.
-  if sorting.main_material(piece) != part.material { return [] }
+    // A label that's carried off by its bottle is the misfit, and the bottle isn't at fault.
+    if sorting.main_material(piece) != part.material { return [] }
 
-  fork = stages[index].routes.first_where(
-    route => sorting.passes(@rules, route.when, piece) != sorting.passes(@rules, route.when, [part])
-  ) else panic("the piece went another way than the part would have")
-  sorting.deciding_parts(@rules, fork.when, piece)
-    .map(member => Culprit { part: members[member], fault: :diverts(stages[index].name) })
+    return sorting.deciding_parts(@rules, test, piece)
+      .map(member => Culprit { part: members[member], fault: :diverts(stage.name) })
+  }
+
+  []
 }
 
-fn Inquiry.is_recoverable_alone(self, part: Part, first_stage: Size) -> Bool {
-  var next: Destination = :stage(@rules.tables.stages[first_stage].name)
-  for stage in @rules.tables.stages[first_stage..] {
+// The last of a stage's tests at which a part would have left its piece, and then been recovered.
+// A test that gives them the same answer needn't be tried, since the part has a later chance too.
+fn Inquiry.last_chance(self, part: Part, stage: Stage, piece: [Part]) -> Test? {
+  if stage.dissolves.has(part.material) { return none }
+
+  var last: Test? = none
+  for step, route in stage.routes {
+    is_taken = sorting.passes(@rules, route.when, piece)
+    if sorting.passes(@rules, route.when, [part]) != is_taken
+        and @is_recoverable_alone(part, sorting.destination(@rules, stage, [part], step)) {
+      last = route.when
+    }
+
+    if is_taken { break }
+  }
+
+  last
+}
+
+fn Inquiry.is_recoverable_alone(self, part: Part, start: Destination) -> Bool {
+  var next = start
+  for stage in @rules.tables.stages {
     if next != :stage(stage.name) { continue }
     if stage.dissolves.has(part.material) { return false }
     next = sorting.destination(@rules, stage, [part])

@@ -6,9 +6,15 @@ import ./input { Density, Grams }
 import ./positions { positions_where }
 import ./rules { Destination, Rules, Stage, Test }
 
-pub fn destination(rules: Rules, stage: Stage, piece: [Part]) -> Destination {
-  route =
-    stage.routes.first_where(route => passes(rules, route.when, piece)) else return stage.otherwise
+// The piece is put to the stage's tests from the one at `first_route` on.
+pub fn destination(
+  rules: Rules,
+  stage: Stage,
+  piece: [Part],
+  first_route: Size = 0,
+) -> Destination {
+  route = stage.routes[first_route..].first_where(route => passes(rules, route.when, piece))
+    else return stage.otherwise
   route.to
 }
 
