@@ -1,4 +1,4 @@
-import ./design { Area, Attachment, Design }
+import ./design { Area, Attachment, Design, Weight }
 import ./input { Grams }
 import ./recovery
 import ./recyclability { Responsibility }
@@ -230,4 +230,31 @@ test "a bottle isn't blamed for keeping its cap off a screen, if a spring then l
         ("cap", :contaminates("steel scrap"), ["spring"], 0.5),
       ],
     )
+}
+
+test "a spring that pulls a pump bottle into the scrap answers for both, whichever is heavier" {
+  grams: Weight = each(15, 30)
+  pump = Part { ..samples.part("pump", "PP", grams), size_mm: 60, surface_cm2: 60 }
+  design = with_cap(bare_bottle(), pump)
+  expect in_nunoa(samples.example_rules(), design) == ("A", 28 + grams, [])
+
+  (grade, recovered, responsible) =
+    in_nunoa(samples.example_rules(), with_bonded(design, spring(), "pump"))
+  expect grade == "F" and recovered == 0
+  expect responsible == [
+    ("spring", :diverts("magnet"), ["bottle", "pump"], 28 + grams),
+    ("bottle", :contaminates("steel scrap"), ["spring"], 0.5),
+    ("pump", :contaminates("steel scrap"), ["spring"], 0.5),
+  ]
+}
+
+test "a sleeve isn't blamed for a cap that the jug would have carried off anyway" {
+  jug = Design {
+    name: "jug",
+    parts: [Part { ..samples.part("jug", "HDPE", 30), surface_cm2: 500 }],
+  }
+
+  var design = with_cap(with_band(jug, "sleeve", "PP", 450), small_cap())
+  design.parts[1].grams = 2
+  expect in_nunoa(samples.example_rules(), design) == ("B", 32, [("cap", :unrecovered, ["cap"], 2)])
 }
