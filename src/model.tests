@@ -145,6 +145,10 @@ fn heaviest(piece: [Part]) -> Text {
   names.filter(name => names.all(other => weight_of(piece, other) <= weight_of(piece, name)))[0]
 }
 
+pub fn of_main_material(piece: [Part]) -> List<Part> {
+  piece.filter(part => part.material == heaviest(piece))
+}
+
 fn most_visible(piece: [Part]) -> Text {
   most = piece.map(part => showing(piece, part.material)).max()
   heaviest(piece.filter(part => showing(piece, part.material) == most))
@@ -298,7 +302,12 @@ fn missorters(tables: Tables, district: District, part: Part, piece: Piece) -> L
   trial = all_trials.last_where(trial => would_be_recovered(tables, district, part, trial))
     else return itself
   sorted = trial.visit.parts
-  if heaviest(sorted) != part.material { return itself }
+  if heaviest(sorted) != part.material
+      and passes(tables, trial.test, of_main_material(sorted))
+        == passes(tables, trial.test, sorted) {
+    return itself
+  }
+
   sorted
     .filter(other => tips(tables, trial.test, sorted, other))
     .map(other => (Text(other.name), Fault.diverts(trial.visit.stage)))

@@ -200,6 +200,41 @@ test "giving each route a stage of its own changes nothing in the blame but the 
   for_branching_worlds(seed, (rules, design) => check_a_stage_per_route(rules, design))
 }
 
+// Whether a package of just these parts of one material, all in one piece, is recovered.
+fn is_recovered_apart(rules: Rules, given: [Part]) -> Bool {
+  parts = given.map(part => Part { ..part, covers: none })
+  attachments =
+    parts[1..].map(part => Attachment { part: part.name, to: parts[0].name, method: "bond" })
+  assess(rules, Design { name: "apart", parts, attachments }).districts[0].discarded_grams == 0
+}
+
+test "a part is only the misfit if it, or the body that carries it, would be lost without the rest" (
+  seed: u16,
+) {
+  for number in 0..worlds_per_seed {
+    (rules, design) = worlds.one_test_world(u32(Int(seed) * worlds_per_seed + number))
+    result = assess(rules, design).districts[0]
+    if result.discarded_grams == 0 { continue }
+
+    body = model.of_main_material(design.parts)
+    victims = design.parts
+      .filter(
+        part => is_recovered_apart(rules, [part])
+          and (body.has(part) or is_recovered_apart(rules, body))
+      )
+      .map(part => Text(part.name))
+
+    // Whoever sends the piece the wrong way answers for every victim, whatever it's made of.
+    for found in result.responsible {
+      if found.fault is :diverts(_) {
+        expect found.lost_parts == victims
+      } else {
+        expect found.lost_parts == [found.part] and not victims.has(found.part)
+      }
+    }
+  }
+}
+
 test "the order of the parts and attachments changes no fate and no blame" (seed: u16) {
   for_worlds(seed, (rules, design) => {
     attachments = design.attachments.reversed()

@@ -28,9 +28,7 @@ pub fn world(seed: u32, district_count: Size = 2) -> (Rules, Design) {
 // collected. The others seldom give a lost part a second chance at one stage.
 pub fn branching_world(seed: u32) -> (Rules, Design) {
   var rng = random.new(u64(seed)), tables = some_tables(edit rng, 1)
-  tables.districts[0].services = [
-    Service { name: "kerbside", collects: materials, to: :stage("stage 0") },
-  ]
+  tables.districts[0].services = [kerbside()]
   stage_count = tables.stages.size
   for index, edit stage in tables.stages {
     for _ in 0..3 { stage.routes.push(some_route(edit rng, index, stage_count)) }
@@ -38,6 +36,25 @@ pub fn branching_world(seed: u32) -> (Rules, Design) {
 
   rules = Rules.new(tables) catch e { panic("{e}") }
   (rules, some_piece(edit rng))
+}
+
+// A world with just one test, which decides whether all of a one-piece package is recovered or
+// none.
+pub fn one_test_world(seed: u32) -> (Rules, Design) {
+  var rng = random.new(u64(seed)), tables = some_tables(edit rng, 1)
+  var exits: List<Destination> = [:stream("clear"), :stream("mixed")]
+  rng.shuffle(edit exits)
+  route = Route { when: some_test(edit rng), to: exits[0] }
+  tables.stages = [Stage { name: "stage 0", routes: [route], otherwise: exits[1] }]
+  tables.streams["clear"] = Stream { recovers: materials }
+  tables.streams["mixed"] = Stream { recovers: [] }
+  tables.districts[0].services = [kerbside()]
+  rules = Rules.new(tables) catch e { panic("{e}") }
+  (rules, some_piece(edit rng))
+}
+
+fn kerbside() -> Service {
+  Service { name: "kerbside", collects: materials, to: :stage("stage 0") }
 }
 
 // The same plant, with a stage for each route. "sorter" goes on to "sorter/1", "sorter/2" and so
