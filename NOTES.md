@@ -55,8 +55,10 @@
   ties one to a wanted part, alone or as one of a chain.
 - A part that's sorted the wrong way is blamed on the parts that tipped the test that counts, at that
   test's stage. It's the last that the piece was put to, of those from which the part, going on alone,
-  would still have been recovered. If there's none, or the part wasn't of the piece's main material, it
-  answers for itself.
+  would still have been recovered. If there's none, it answers for itself.
+- A part that isn't of its piece's main material also answers for itself if the parts that are, without
+  the others, get the whole piece's answer to the test that counts. Otherwise the parts that tipped it
+  are picked as for a lost part of the main material, so the lost part may be one of them.
 - A part that tips two tests of one stage is listed once for that stage, with all that it loses there.
 - A piece's body is told by weight, and not by role. So a 9 g steel cap is blamed for pulling a 10 g
   PET bottle into the scrap, but with a 12 g cap the bottle is the misfit, and answers for itself.

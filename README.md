@@ -168,11 +168,15 @@ discards everything. So send a truck straight to `"discard"`, and not to a stage
 | `{"floats_in": DENSITY}` | the whole piece is less dense than that |
 | `{"smaller_than": MM}` | every part is smaller than that |
 
-Where a test of looks sends a part the wrong way, a part of its piece is named for that if something
-of it shows, and either:
+A part that goes the wrong way is blamed on the parts that tipped one test: the last that its piece was
+put to, of those from which the part would still have been recovered alone. But if it isn't of the
+piece's main material, and the parts that are would have got the same answer without the rest, it
+answers for itself. So a steel spring answers for both a pump and its bottle, but nothing else is blamed
+for a PET cap that's carried off by an HDPE jug.
+
+A part of the piece tips a test of looks if something of it shows, and either:
 - it's of the material that shows most, or
-- it's of another material than the lost part, whose material would show most if this part's surface
-  alone were 0.
+- it isn't of the piece's main material, which would show most if this part's surface alone were 0.
 
 So labels that only matter together, and aren't of the material that shows most, aren't named.
 

@@ -171,10 +171,7 @@ fn Inquiry.diverters(self, position: Size) -> List<Culprit> {
     members = @piece_of(position, @outcome.trace.sorted_pieces[index])
     piece = @parts_at(members)
     test = @last_chance(part, stage, piece) else continue
-
-    // A label that's carried off by its bottle is the misfit, and the bottle isn't at fault.
-    if sorting.main_material(piece) != part.material { return [] }
-
+    if @is_carried_off(part, test, piece) { return [] }
     return sorting.deciding_parts(@rules, test, piece)
       .map(member => Culprit { part: members[member], fault: :diverts(stage.name) })
   }
@@ -199,6 +196,15 @@ fn Inquiry.last_chance(self, part: Part, stage: Stage, piece: [Part]) -> Test? {
   }
 
   last
+}
+
+// A label that its bottle would have carried off anyway is the misfit, and no other part is at
+// fault.
+fn Inquiry.is_carried_off(self, part: Part, test: Test, piece: [Part]) -> Bool {
+  main = sorting.main_material(piece)
+  body = piece.filter(member => member.material == main)
+  part.material != main
+    and sorting.passes(@rules, test, body) == sorting.passes(@rules, test, piece)
 }
 
 fn Inquiry.is_recoverable_alone(self, part: Part, start: Destination) -> Bool {
