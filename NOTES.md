@@ -1,10 +1,7 @@
 # Notes
 
 ## Open questions
-- Which of the country's averages should give way when both end in exactly half a milligram? The ticket
-  rounds both up, but they'd then add up to a milligram more than the package, against rule 1. For now
-  the recovered weight goes up and the discarded weight goes down. So a 20.001 g tray that's recovered
-  for just half of the people has 10.001 g recovered, and 10 g discarded where the ticket has 10.001 g.
+None.
 
 ## Rules that must always hold
 1. Recovered and discarded weights add up exactly to the package's weight, in each district and in the
@@ -18,7 +15,8 @@
 8. A part is only said to contaminate a stream that gets too much of its material.
 9. Where a package spoils a stream, it never gets a better grade than the association allows for that,
    and no package is marked down where it spoils none.
-10. A part of which nothing shows is never blamed for what an optical sorter sees, which is a test of looks.
+10. A part of which nothing shows is never blamed for what an optical sorter sees, which is a test
+    of looks.
 11. A member who carries out a plan has a design that's accepted, and gets just the grades that were
     promised, none lower than before.
 12. Nothing suggests changing a fixed part's material, or leaving out a part that isn't optional.
@@ -49,8 +47,6 @@
   sorts first.
 - A covering part hides as much of the other as its own surface, while they're in the same piece.
   Parts that cover each other, directly or in a ring, are refused.
-- A part covers one other at most. So a sleeve that's said to cover a small label hides none of the
-  bottle around it, and a multipack's film hides just one bottle.
 - A spoiled stream is blamed on its contaminants, and on any unwanted part, such as glue, that still
   ties one to a wanted part, alone or as one of a chain.
 - A part that's sorted the wrong way is blamed on the parts that tipped the test that counts, at that

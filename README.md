@@ -100,6 +100,8 @@ The report then ends with:
 A change is a substitution that the rules offer for the design as given, or leaving out an optional
 part with its attachments. Each part and attachment changes once at most. Afterwards some part has to
 remain, remaining parts that were joined must still be joined, and none may cover a part that's gone.
+Like parts in a multipack change one at a time. So new glue on six bottles is six changes, and such a
+pack may get no substitution and no plan, where one of its bottles would.
 
 Of the plans that lower no district's grade, the one given has, in turn:
 
@@ -136,7 +138,9 @@ and no longer plan is tried once every district is at the aim. In 346 districts,
 | The same, all loose | All different | 30 | 2.5 s | 12 s |
 | A multipack of 48 parts | Of three kinds | 48 | 0.9 s | 7 s |
 
-One core takes about four times as long.
+One core takes about four times as long. The ten seconds that are allowed for a plan of three changes to
+ten parts are for the substitutions that the example's rules offer. If every role offers all ten
+materials, and the districts all differ, it can take a minute.
 
 ## The association's rules
 
@@ -178,7 +182,8 @@ A part of the piece tips a test of looks if something of it shows, and either:
 - it's of the material that shows most, or
 - it isn't of the piece's main material, which would show most if this part's surface alone were 0.
 
-So labels that only matter together, and aren't of the material that shows most, aren't named.
+So labels that only matter together, and aren't of the material that shows most, aren't named. And a
+body is told by weight, not by role: a PET bottle whose PP pump and sleeve outweigh it is the misfit.
 
 ## A member's design
 
@@ -189,6 +194,12 @@ directly or through other parts. A loose carton leaves `covers` out. Each of the
 a `part` `to` another by a `method`.
 Describe glue as a part that's attached to both sides, so that it can dissolve, contaminate and be
 substituted.
+
+**Two slips can flatter a grade, and neither gets a warning:**
+- A part hides only the one that it's said to cover. So a sleeve should name the bottle, and not a band
+  that it also lies over, or it hides none of the bottle. A multipack's film hides just one bottle.
+- A part with no attachment is loose, even if nothing of it shows. If a liner's bond is forgotten, the
+  liner is sorted apart from its cap, and may spoil nothing.
 
 A part with `"fixed": true` keeps its material in every substitution and plan, though its attachments
 may change. One with `"optional": true` may be left out by a plan, even if it's fixed.

@@ -1,10 +1,15 @@
 # Reviews
 
+Nothing here is still open. Each review describes the program at the commit that it names. The bug has
+since been fixed, and the owner has settled every question: the rubbish truck and the pump's spring were
+faults, and are fixed too. The others stay as the program has them, as rules or limits in README.md and
+NOTES.md.
+
 ## 2027-01-09, second review, of c42012f
 
 **One bug found.** A part is given as name (role, material, grams, size in mm, surface in cm²).
 
-### Bug: at a stage with several routes, the wrong part can take all the blame
+### Bug, since fixed: at a stage with several routes, the wrong part can take all the blame
 
 **Input.** Take the example's rules, and have the optical sorter throw out any PVC among the pieces that
 it doesn't recognise, and wash the others. That is, add `{"when": {"contains": ["PVC"]}, "to": "discard"}`
@@ -41,7 +46,7 @@ the scrap, but Ñuñoa has "bottle sends its piece the wrong way at bale breaker
   alike, two tests in one route, nulls and huge numbers. Each was read rightly, or refused with a message.
 - In 346 districts, a box of tea bags with 401 parts took 18 s, and a chain of 200 parts took 6 s.
 
-### For the owner to decide
+### Put to the owner, and since settled
 
 These follow README.md or NOTES.md, and add to the six in the review below. They use the example's rules.
 
@@ -76,7 +81,7 @@ These follow README.md or NOTES.md, and add to the six in the review below. They
   that could be contrived took 10.6 s, against the ten that were asked for: seven parts that are each
   attached to all the others, in districts that all differ.
 
-### For the owner to decide
+### Put to the owner, and since settled
 
 Each of these follows README.md or NOTES.md, but could hurt a user. They use the example's rules, and
 the worst comes first. A part is given as name (material, grams, size in mm, surface in cm²).
@@ -105,5 +110,5 @@ the worst comes first. A part is given as name (material, grams, size in mm, sur
    cover the tub. In Ñuñoa only the lid is blamed for losing the tub. This was decided earlier too.
 6. **One of the country's averages can round a half down.** A tray (PET, 20.001, 100, 200), with one
    person each in Ñuñoa and Putre and no other district, averages 10.001 g recovered and 10 g discarded.
-   The ticket's rounding gives 10.001 g for both, which breaks SPEC.md's exact sum. This is the open
+   The ticket's rounding gives 10.001 g for both, which breaks SPEC.md's exact sum. This was the open
    question in NOTES.md.

@@ -360,3 +360,19 @@ test "a rubbish truck doesn't change what a member is advised to do" {
   expect plan.changes == [change] and plan.districts[..2] == raises
   expect plan.short == ["Valdivia", "Putre"]
 }
+
+test "a sleeve that's said to cover a band hides none of the bottle" {
+  var design = samples.sleeved_bottle()
+  design.parts[2].material = "paper"
+  design.parts.push(Part { ..samples.part("band", "paper", 0.1), surface_cm2: 10 })
+  design.attachments.push(Attachment { part: "band", to: "bottle", method: "shrink fit" })
+  expect grades_allowing("C", design)[0] == ("F", none)
+  design.parts[2].covers = "band"
+  expect grades_allowing("C", design)[0] == ("B", none)
+}
+
+test "a liner with no attachment is loose, though nothing of it shows" {
+  var design = samples.lined_bottle()
+  design.attachments.retain(attachment => attachment.part != "liner")
+  expect grades_allowing("C", design) == [("A", none), ("A", none), ("F", none)]
+}
