@@ -258,8 +258,11 @@ Proved of plans:
 - A plan never changes a fixed part's material, and only leaves out optional parts. That's so of both
   its list of changes and its design.
 
-Two rules are only proved of one step inside `assess`, and rest on tests for the remainder:
+Three rules are only proved of one step inside `assess`, and rest on tests for the remainder:
 
+- **No piece goes to a rubbish truck, or is left behind, while another service collects its main
+  material.** It's proved of the step that picks a service for a material. It's only tested that it's
+  handed the piece's main material, and that the piece then takes that service.
 - **No allowed plan is better than the one given, which keeps to the limit on changes.** It's proved
   that the search keeps to the limit that it's handed, and misses no combination that scores better: by
   more districts at the aim, then fewer changes, then less weight discarded. It's only tested that it's
