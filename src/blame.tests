@@ -3,7 +3,7 @@ import ./input { Grams }
 import ./recovery
 import ./recyclability { Responsibility }
 import ./rules { Route }
-import ./samples
+import ./samples { attach, loose, part }
 
 // Returns the names and faults of the parts that are responsible for the loss of one.
 fn blamed(district_name: Str, design: Design, lost: Str) -> List<(Text, Fault)> {
@@ -168,6 +168,18 @@ test "a body that isn't collected answers for what's attached to it" {
     == [("bottle", :unrecovered)]
 }
 
+test "a jar that's left behind answers for its lid and its label" {
+  valdivia = recyclability.assess(samples.example_rules(), samples.jar()).districts[1]
+  expect valdivia.responsible == [
+    Responsibility {
+      part: "jar",
+      fault: :unrecovered,
+      lost_parts: ["jar", "lid", "label"],
+      lost_grams: 200,
+    },
+  ]
+}
+
 test "a cap that isn't collected answers for itself" {
   expect blamed("Valdivia", samples.bottle(), "cap") == [("cap", :unrecovered)]
 }
@@ -246,6 +258,36 @@ test "a spring that pulls a pump bottle into the scrap answers for both, whichev
     ("bottle", :contaminates("steel scrap"), ["spring"], 0.5),
     ("pump", :contaminates("steel scrap"), ["spring"], 0.5),
   ]
+}
+
+test "a steel cap answers for pulling a bottle into the scrap, unless it outweighs the bottle" {
+  bottle = loose([part("bottle", "PET", 10, 90, 300)])
+  light = attach(bottle, part("cap", "steel", 9, 30, 20, "cap"), "bottle", "screw thread")
+  expect in_nunoa(samples.example_rules(), light)
+    == (
+      "F",
+      0,
+      [
+        ("cap", :diverts("magnet"), ["bottle"], 10),
+        ("bottle", :contaminates("steel scrap"), ["cap"], 9),
+      ],
+    )
+
+  heavy = attach(bottle, part("cap", "steel", 12, 30, 20, "cap"), "bottle", "screw thread")
+  expect in_nunoa(samples.example_rules(), heavy)
+    == (
+      "F",
+      0,
+      [
+        ("bottle", :contaminates("steel scrap"), ["cap"], 12),
+        ("bottle", :unrecovered, ["bottle"], 10),
+      ],
+    )
+}
+
+test "a bottle that its pump and sleeve outweigh is the misfit" {
+  expect in_nunoa(samples.example_rules(), samples.light_pump_bottle())
+    == ("C", 11, [("bottle", :unrecovered, ["bottle"], 10)])
 }
 
 test "a sleeve isn't blamed for a cap that the jug would have carried off anyway" {

@@ -162,6 +162,16 @@ test "a wrong aim is a wrong command line, and a wrong flag is a mistake in a fi
   })
 }
 
+test "the help names each operand and option" with scenarios {
+  with_tool(() => {
+    help = run_command("--help")
+    expect help.exit_code == 0
+    for name in ["RULES", "DESIGN", "--json", "--aim GRADE", "--max-changes N"] {
+      expect help.stdout.contains(name)
+    }
+  })
+}
+
 test "a mistake in a file names the file" with scenarios {
   with_tool(() => {
     write_file("odd", samples.edited(samples.bottle_json, `"PP"`, `"PLA"`))
@@ -202,6 +212,17 @@ test "a population that's missing or wrong is a mistake in the rules" with scena
       expect refused.exit_code == 1
         and refused.stdout == ""
         and refused.stderr.contains("population")
+    }
+  })
+}
+
+test "a population has to be written in plain digits" with scenarios {
+  with_tool(() => {
+    for population in ["2500.0", "1e8"] {
+      write_file("odd", samples.populated_json(putre: population))
+      refused = run_command("odd bottle")
+      expect refused.exit_code == 1 and refused.stdout == ""
+      expect refused.stderr.contains("districts[2].population")
     }
   })
 }

@@ -119,6 +119,29 @@ test "a substitution that lowers a grade anywhere is no plan" {
   expect plan.moves() == [("F", "F", 5), ("C", "C", 15)]
 }
 
+test "like parts change one at a time, so a pack of six gets no substitution and no plan" {
+  bottle = samples.bottle()
+  var pack = Design { name: "six bottles", parts: [] }
+  for number in 1..=6 {
+    pack.parts += bottle.parts.map(part => Part {
+      ..part,
+      name: "{part.name} {number}",
+      covers: part.covers.map(under => "{under} {number}"),
+    })
+
+    pack.attachments += bottle.attachments.map(joint => Attachment {
+      ..joint,
+      part: "{joint.part} {number}",
+      to: "{joint.to} {number}",
+    })
+  }
+
+  expect recyclability.assess(samples.example_rules(), pack).substitutions == []
+  plan = planned(pack, "B", max_changes: 4)
+  expect plan.changes == [] and plan.short == ["Ñuñoa", "Valdivia", "Putre"]
+  expect plan.moves() == [("F", "F", 13.2), ("F", "F", 0)]
+}
+
 test "an aim that's met everywhere needs no changes, and with no aim there's no plan" {
   plan = planned(samples.bottle(), "F", each(1, 4))
   expect plan.changes == [] and plan.short == []

@@ -1,5 +1,7 @@
 import ./design { Attachment, Design }
-import ./samples { part }
+import ./recyclability
+import ./rules { Service, Stage }
+import ./samples { attach, loose, part }
 
 fn outcome(district: Str, design: Design) -> Outcome {
   evaluate(samples.example_rules(), samples.district(district), samples.checked(design))
@@ -70,6 +72,16 @@ test "a grade isn't reached by rounding" {
   expect grade_of(scale, 949.999, 1000).name == "B"
 }
 
+test "a jar gets an A at just 95%, where its lid isn't collected, but not with a milligram more" {
+  results = ["Ñuñoa", "Valdivia", "Putre"].map(district => outcome(district, samples.jar()))
+  expect results.map(jar => (Text(jar.grade.name), jar.recovered))
+    == [("A", 199), ("F", 0), ("A", 190)]
+  expect results[2].fates[1] == :not_collected("steel scrap")
+
+  heavier = outcome("Putre", samples.jar(label_grams: 1.001))
+  expect heavier.grade.name == "B" and heavier.recovered == 190
+}
+
 test "a liner that spoils a stream costs its bottle the A that its weight earns" {
   bottle = outcome(each("Ñuñoa", "Valdivia"), samples.lined_bottle())
   expect bottle.recovered == 28 and bottle.grade.name == "C"
@@ -83,11 +95,55 @@ test "the heaviest package that can be described is graded" {
 test "a service can discard what it collects" {
   district = District {
     name: "Colchane",
-    services: [rules.Service { name: "truck", collects: ["PET"], to: :discard }],
+    services: [Service { name: "truck", collects: ["PET"], to: :discard }],
   }
 
   tray = samples.checked(bonded([part("tray", "PET", 9)]))
   expect evaluate(samples.example_rules(), district, tray).fates == [:rejected("truck")]
+}
+
+test "a service counts as collecting even if its stage discards everything" {
+  var tables = copy samples.example_rules().tables
+  tables.stages.push(Stage { name: "landfill", otherwise: :discard })
+  tables.districts[1].services.push(Service {
+    name: "truck",
+    collects: ["PP"],
+    to: :stage("landfill"),
+  })
+
+  design = samples.bottle_with([("glue", "wash-off glue")])
+  valdivia = recyclability.assess(Rules.new(tables), design).districts[1]
+  expect valdivia.grade == "A" and valdivia.recovered_grams == 30.2
+  expect valdivia.parts[1].fate == :recovered("polyolefin flake")
+}
+
+test "a district may have no services, and a service may go straight to a stream" {
+  var tables = copy samples.example_rules().tables
+  tables.districts[1].services = []
+  tables.districts[2].services.push(Service {
+    name: "deposit return",
+    collects: ["PET"],
+    to: :stream("PET flake"),
+  })
+
+  rules = Rules.new(tables)
+  bottle = loose([part("bottle", "PET", 28, 90, 850)])
+  var design = attach(bottle, part("cap", "PP", 0.8, 30, 20, "cap"), "bottle", "screw thread")
+  [_, valdivia, putre] = recyclability.assess(rules, design).districts else panic("there are three")
+  expect valdivia.grade == "F" and valdivia.recovered_grams == 0
+  expect valdivia.parts.map(found => found.fate) == [:left_behind, :left_behind]
+  expect putre.grade == "A" and putre.recovered_grams == 28
+  expect putre.parts.all(found => found.service == "deposit return" and found.stages.is_empty())
+
+  design.parts[1].grams = 0.9
+  spoiled = recyclability.assess(rules, design).districts[2]
+  expect spoiled.grade == "F" and spoiled.recovered_grams == 0
+  expect spoiled.responsible[0] == recyclability.Responsibility {
+    part: "cap",
+    fault: :contaminates("PET flake"),
+    lost_parts: ["bottle"],
+    lost_grams: 28,
+  }
 }
 
 test "each material that's over its limit is listed, in each stream" {

@@ -1,5 +1,6 @@
 // Sample input that the tests share.
-import ./design { Attachment, Design, Package, Part, Weight }
+import ./design { Area, Attachment, Design, Package, Part, Weight }
+import ./input { Length }
 import ./rules { District, Rules, Service }
 import ./substitution { Change, MaterialChange, MethodChange, Omission }
 
@@ -93,6 +94,25 @@ pub fn tub() -> Design {
   }
 }
 
+// A glass jar of 190 g, with a steel lid and a paper label.
+pub fn jar(label_grams: Weight = 1) -> Design {
+  glass = loose([part("jar", "glass", 190, 80, 300)])
+  lidded = attach(glass, part("lid", "steel", 9, 66, 40, "cap"), "jar", "screw thread")
+  attach(lidded, part("label", "paper", label_grams, 80, 120, "label", covers: "jar"), "jar")
+}
+
+// A PET bottle whose PP pump and sleeve outweigh it.
+pub fn light_pump_bottle() -> Design {
+  pet = loose([part("bottle", "PET", 10, 90, 300)])
+  pumped = attach(pet, part("pump", "PP", 9, 30, 20, "cap"), "bottle", "screw thread")
+  attach(
+    pumped,
+    part("sleeve", "PP", 2, 60, 260, "label", covers: "bottle"),
+    "bottle",
+    "shrink fit",
+  )
+}
+
 // The design, with the named parts marked as fixed and as optional.
 pub fn marked(take design: Design, fixed: [Str] = [], optional: [Str] = []) -> Design {
   for edit part in design.parts {
@@ -103,9 +123,27 @@ pub fn marked(take design: Design, fixed: [Str] = [], optional: [Str] = []) -> D
   design
 }
 
-// A part that's large enough to get past the example's screen.
-pub fn part(name: Str, material: Str, grams: Weight) -> Part {
-  Part { name, role: "body", material, grams, size_mm: 100, surface_cm2: 100, covers: none }
+// Unless it's given a size, the part is large enough to get past the example's screen.
+pub fn part(
+  name: Str,
+  material: Str,
+  grams: Weight,
+  size_mm: Length = 100,
+  surface_cm2: Area = 100,
+  role: Str = "body",
+  covers: Text? = none,
+) -> Part {
+  Part { name, role, material, grams, size_mm, surface_cm2, covers }
+}
+
+// A design of parts that aren't attached. It's named after the first.
+pub fn loose(parts: [Part]) -> Design { Design { name: parts[0].name, parts } }
+
+// The design, with one more part that's attached to one of its own.
+pub fn attach(take design: Design, added: Part, to: Str, method: Str = "bond") -> Design {
+  design.parts.push(added)
+  design.attachments.push(Attachment { part: added.name, to, method })
+  design
 }
 
 pub fn recast(part: Str, instead_of: Str, material: Str) -> Change {

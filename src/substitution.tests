@@ -32,6 +32,18 @@ test "a perforated sleeve comes off before the optical sorter" {
   expect suggested(samples.sleeved_bottle()).map(found => found.change).has(:method(perforated))
 }
 
+test "of two that do as well, a part's comes before an attachment's" {
+  raises: List<GradeChange> = [
+    GradeChange { district: "Ñuñoa", from: "C", to: "A", recovered_grams: 21 },
+  ]
+  found = suggested(samples.light_pump_bottle())
+  expect found.map(one => one.change) == [
+    samples.recast("bottle", "PET", "HDPE"),
+    samples.refit("shrink fit", "perforated shrink fit"),
+  ]
+  expect found.all(one => one.raises == raises and one.lowers == [])
+}
+
 test "a fixed part keeps its material, but its attachment may change" {
   var design = samples.sleeved_bottle()
   design.parts[2].fixed = true
