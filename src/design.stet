@@ -40,11 +40,6 @@ pub fn Design.read(source: [u8]) -> Design fails Invalid { input.decode<Design>(
 // An attachment between the parts at two positions.
 pub data Link { from: Size, to: Size, method: Text }
 
-pub fn Link.is_same_attachment(self, other: Link) -> Bool {
-  @method == other.method
-    and ((@from == other.from and @to == other.to) or (@from == other.to and @to == other.from))
-}
-
 // A design that has been checked. From here on, a part is known by its position in `parts`.
 pub type Package {
   pub readonly parts: List<Part>,
@@ -81,19 +76,31 @@ pub fn Package.new(rules: Rules, design: Design) -> Package fails Invalid {
   Package { parts: design.parts, links, grams: total_weight(design.parts) }
 }
 
-// The new part keeps the old one's weight and shape.
-pub fn Package.with_material(take self, position: Size, material: Str) -> Package {
-  @parts[position].material = material
-  self
-}
+// The package of a design that differs from this one's only in materials and methods that the rules
+// offer. That needs none of `Package.new`'s checks, which can take longer than grading does.
+pub fn Package.revised(self, take design: Design) -> Package {
+  proved require @has_layout_of(design)
+  claim result.is_of(old design)
 
-// This changes the attachment everywhere that it's listed.
-pub fn Package.with_method(take self, attachment: Link, method: Str) -> Package {
-  for edit link in @links {
-    if link.is_same_attachment(attachment) { link.method = method }
+  Design { parts, attachments, .. } = take design
+  var links = List<Link>()
+  for position, attachment in take attachments {
+    links.push(Link { ..@links[position], method: take attachment.method })
   }
 
-  self
+  Package { parts, links, grams: @grams }
+}
+
+// The design's parts have the same names and weights, and are joined to the same others.
+pub spec fn Package.has_layout_of(self, design: Design) -> Bool {
+  @parts.size == design.parts.size
+    and @links.size == design.attachments.size
+    and (every position, part in design.parts {
+      part == Part { ..@parts[position], material: part.material }
+    })
+    and every position, attachment in design.attachments {
+      stands_for(@parts, Link { ..@links[position], method: attachment.method }, attachment)
+    }
 }
 
 fn check_part(rules: Rules, part: Part) {

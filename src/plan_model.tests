@@ -3,8 +3,9 @@
 import ./design { Attachment, Design, Part }
 import ./model
 import ./planning { Aim, Plan }
+import ./redesign { Change, MaterialChange, MethodChange, Omission }
 import ./rules { Tables }
-import ./substitution { Change, GradeChange, MaterialChange, MethodChange, Omission }
+import ./substitution { GradeChange }
 
 // A plan that's being drawn up. Its design still has all that the given one does, in the same
 // positions. Each change has a place: that of its part or attachment, and then of the offer.

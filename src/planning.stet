@@ -6,9 +6,9 @@ import ./design { Design, Package }
 import ./input { Grams, Invalid }
 import ./promises
 import ./recovery { Outcome }
-import ./redesign
+import ./redesign { Change }
 import ./rules { Grade, Rules }
-import ./substitution { Change, GradeChange }
+import ./substitution { GradeChange }
 import ./survey
 
 pub const default_max_changes = 3
@@ -54,7 +54,7 @@ pub fn find(rules: Rules, design: Design, package: Package, outcomes: [Outcome],
     package,
     before: outcomes.map(outcome => outcome.grade),
     aim: aim.check(rules),
-    offers: redesign.offers(rules, package),
+    offers: redesign.offers(rules, design),
   }
 
   search.plan_of(search.changes(search.best(aim.max_changes).picks))

@@ -7,8 +7,9 @@ import ./input { Grams }
 import ./planning { Plan }
 import ./recovery { Contamination, Fate }
 import ./recyclability { Assessment, DistrictResult, PartResult, Responsibility }
+import ./redesign { Change, MethodChange }
 import ./rules { District, Grade, Rules, Stage, Stream }
-import ./substitution { Change, GradeChange, MethodChange, Substitution }
+import ./substitution { GradeChange, Substitution }
 
 pub spec fn lists_every_part(design: Design, found: DistrictResult) -> Bool {
   found.parts.size == design.parts.size and every position, part in design.parts {

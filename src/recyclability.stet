@@ -4,14 +4,14 @@ part proofs/results, proofs/grades, proofs/redesigns
 import json { Json }
 import ./blame { Culprit, Fault }
 import ./country { Country }
-import ./design { Design, Link, Package, Part }
+import ./design { Design, Package, Part }
 import ./input { Grams, Invalid }
 import ./journey { Journey }
 import ./planning { Aim, Plan }
 import ./promises
 import ./recovery { Contamination, Fate, Outcome }
 import ./rules { District, Rules, Stage }
-import ./substitution { Change, Substitution }
+import ./substitution { Substitution }
 
 pub data Assessment {
   package: Text,
@@ -133,6 +133,12 @@ pub fn assess(rules: Rules, design: Design, aim: Aim? = none) -> Assessment fail
     any package: Package { package.is_of(design) and is_graded(rules, package, result) }
   }
 
+  claim if succeeds {
+    every found in result.substitutions {
+      substitution.was_tried(rules, design, result.districts.map(district => district.grade), found)
+    }
+  }
+
   // And what these mean is in `plan_gives_its_grades`.
   claim if aim is none { succeeds == (Package.new(rules, design) succeeds) }
   claim if succeeds and result.plan is some(plan) {
@@ -160,7 +166,7 @@ pub fn assess(rules: Rules, design: Design, aim: Aim? = none) -> Assessment fail
     grams: package.grams,
     country: country.sum_up(rules, package.grams, results),
     districts: results,
-    substitutions: substitution.find(rules, package, outcomes),
+    substitutions: substitution.find(rules, design, package, outcomes),
     plan: aim.map(wanted => planning.find(rules, design, package, outcomes, wanted)),
   }
 
@@ -217,19 +223,15 @@ pub proof fn plan_gives_its_grades(rules: Rules, design: Design, aim: Aim) {
   }
 }
 
-// The grades are those of this package, and so are the substitutions.
+// The grades are those of this package.
 spec fn is_graded(rules: Rules, package: Package, assessment: Assessment) -> Bool {
   opaque
-  grades = assessment.districts.map(found => found.grade)
   assessment.districts.size == rules.tables.districts.size
-    and (every index, district in rules.tables.districts {
+    and every index, district in rules.tables.districts {
       assessment.districts[index].district == district.name
         and assessment.districts[index].grade == recovery.grade_in(rules, district, package)
         and assessment.districts[index].recovered_grams
           == recovery.recovered_in(rules, district, package)
-    })
-    and every found in assessment.substitutions {
-      substitution.was_tried(rules, package, grades, found)
     }
 }
 

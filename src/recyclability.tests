@@ -1,7 +1,8 @@
 import ./design { Attachment }
 import ./model
+import ./redesign { Change, MaterialChange, MethodChange }
 import ./samples
-import ./substitution { Change, GradeChange, MaterialChange, MethodChange }
+import ./substitution { GradeChange }
 import ./worlds
 
 // Each test tries this many worlds for every seed that it's given.

@@ -1,33 +1,93 @@
-// The changes that a plan can choose from, and the design that several of them make together.
+// The changes that can be made to a design. Substitutions and plans both take theirs from `offers`,
+// and make them by `apply`.
+//
+// A new kind of change needs a case in `Change`, and a place in both of those. The compiler then
+// points to each `match` that has to know about it.
 import ./design { Attachment, Design, Package, Part }
 import ./input { Invalid }
 import ./journey
 import ./positions { positions_where }
 import ./promises
 import ./rules { Rules }
-import ./substitution { Change, MethodChange, Omission }
 
-// Every change on offer, in the order in which a plan lists them.
-pub fn offers(rules: Rules, package: Package) -> List<Change> {
-  claim every change in result { promises.is_permitted(package.parts, change) }
+pub type Change = material(MaterialChange) | method(MethodChange) | leave_out(Omission)
+
+// The new part keeps the old one's weight and shape.
+pub data MaterialChange { part: Text, instead_of: Text, material: Text }
+pub data MethodChange { part: Text, to: Text, instead_of: Text, method: Text }
+pub data Omission { part: Text }
+
+// A substitution swaps one thing for another. Only a plan may make any other change.
+pub fn Change.is_substitution(self) -> Bool {
+  match self {
+    :material(_) | :method(_) => true
+    :leave_out(_) => false
+  }
+}
+
+// Two listings are of the same attachment if they join the same parts by the same method, whichever
+// part they name first.
+fn MethodChange.is_for(self, part: Str, to: Str, method: Str) -> Bool {
+  @instead_of == method and ((@part == part and @to == to) or (@part == to and @to == part))
+}
+
+// Every change on offer for a design that has been checked. They go by part and then by attachment,
+// which is the order that settles ties.
+pub fn offers(rules: Rules, design: Design) -> List<Change> {
+  proved require input.are_distinct(design.parts.map(part => Text(part.name)))
+  claim every change in result {
+    promises.is_permitted(design.parts, change) and is_about(design, change)
+  }
 
   var found = List<Change>()
-  for part in package.parts {
-    for swap in substitution.material_changes(rules, part) { found.push(:material(swap)) }
+  for part in design.parts {
+    if not part.fixed {
+      for material in alternatives(rules.tables.roles[part.role], part.material) {
+        found.push(:material(MaterialChange {
+          part: part.name,
+          instead_of: part.material,
+          material,
+        }))
+      }
+    }
+
     if part.optional { found.push(:leave_out(Omission { part: part.name })) }
   }
 
-  for position in 0..package.links.size {
-    for swap in substitution.method_changes(rules, package, position) { found.push(:method(swap)) }
+  for position, joint in design.attachments {
+    for method in alternatives(rules.tables.methods[joint.method], joint.method) {
+      swap = MethodChange { part: joint.part, to: joint.to, instead_of: joint.method, method }
+      is_listed_earlier = design.attachments[..position].any(
+        earlier => swap.is_for(earlier.part, earlier.to, earlier.method)
+      )
+      if not is_listed_earlier { found.push(:method(swap)) }
+    }
   }
 
   found
 }
 
+// The design has the part or the attachment that the change names, just as the change describes it.
+pub spec fn is_about(design: Design, change: Change) -> Bool {
+  match change {
+    :material(swap) => any part in design.parts {
+      part.name == swap.part and part.material == swap.instead_of
+    }
+    :method(swap) => any joint in design.attachments {
+      joint.part == swap.part and joint.to == swap.to and joint.method == swap.instead_of
+    }
+    :leave_out(gone) => any part in design.parts { part.name == gone.part }
+  }
+}
+
+fn alternatives(offered: [Text], current: Str) -> List<Text> {
+  Set.of(offered).keys().filter(other => other != current)
+}
+
 // Whether two of the offers would change the same part or attachment.
 pub fn clash(a: Change, b: Change) -> Bool {
   match (a, b) {
-    (:method(x), :method(y)) => x.part == y.part and x.to == y.to and x.instead_of == y.instead_of
+    (:method(x), :method(y)) => x.is_for(y.part, y.to, y.instead_of)
     (:method(swap), :leave_out(gone)) | (:leave_out(gone), :method(swap)) =>
       gone.part == swap.part or gone.part == swap.to
     (:material(x), :material(y)) => x.part == y.part
@@ -46,15 +106,34 @@ pub fn apply(design: Design, changes: [Change]) -> Design {
     promises.spares_parts(design, result)
   }
 
-  Design {
-    name: design.name,
-    parts: design.parts
-      .filter(part => keeps(changes, part.name))
-      .map(part => Part { ..part, material: material_after(changes, part) }),
-    attachments: design.attachments
-      .filter(attachment => keeps(changes, attachment.part) and keeps(changes, attachment.to))
-      .map(attachment => Attachment { ..attachment, method: method_after(changes, attachment) }),
+  claim if input.are_distinct(design.parts.map(part => Text(part.name)))
+      and changes is [change]
+      and change.is_substitution()
+      and is_about(design, change) {
+    promises.is_redesign(design, change, result)
   }
+
+  changed = Design {
+    name: design.name,
+    parts: design.parts.filter_map(part => part_after(changes, part)),
+    attachments: design.attachments.filter_map(joint => attachment_after(changes, joint)),
+  }
+
+  prove if changes is [change] and change.is_substitution() {
+    changed.parts
+      == design.parts.map(part => if change is :material(swap) and swap.part == part.name {
+        Part { ..part, material: swap.material }
+      } else {
+        part
+      })
+  }
+
+  prove if changes is [change] and change.is_substitution() {
+    changed.attachments
+      == design.attachments.map(joint => attachment_after(changes, joint) else joint)
+  }
+
+  changed
 }
 
 // The changed package, or none if what's left can't be made. `package` is the design's own.
@@ -74,24 +153,26 @@ fn keeps(changes: [Change], part: Str) -> Bool {
   not changes.any(change => change is :leave_out(gone) and gone.part == part)
 }
 
-fn material_after(changes: [Change], part: Part) -> Text {
+// Returns none if the part is left out.
+fn part_after(changes: [Change], part: Part) -> Part? {
+  if not keeps(changes, part.name) { return none }
   for change in changes {
-    if change is :material(swap) and swap.part == part.name { return swap.material }
+    if change is :material(swap) and swap.part == part.name {
+      return Part { ..part, material: swap.material }
+    }
   }
 
-  part.material
+  part
 }
 
-fn method_after(changes: [Change], attachment: Attachment) -> Text {
+// Returns none if either of its parts is left out.
+fn attachment_after(changes: [Change], joint: Attachment) -> Attachment? {
+  if not (keeps(changes, joint.part) and keeps(changes, joint.to)) { return none }
   for change in changes {
-    if change is :method(swap) and is_for(swap, attachment) { return swap.method }
+    if change is :method(swap) and swap.is_for(joint.part, joint.to, joint.method) {
+      return Attachment { ..joint, method: swap.method }
+    }
   }
 
-  attachment.method
-}
-
-fn is_for(swap: MethodChange, attachment: Attachment) -> Bool {
-  swap.instead_of == attachment.method
-    and ((swap.part == attachment.part and swap.to == attachment.to)
-      or (swap.part == attachment.to and swap.to == attachment.part))
+  joint
 }

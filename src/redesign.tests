@@ -7,7 +7,7 @@ fn can_do_without(design: Design, names: [Str]) -> Bool {
 
 test "changes are offered by part, with leaving out last, and then by attachment" {
   design = samples.marked(samples.sleeved_bottle(), fixed: ["cap"], optional: ["cap", "sleeve"])
-  expect offers(samples.example_rules(), samples.checked(design)) == [
+  expect offers(samples.example_rules(), design) == [
     recast("bottle", "PET", "HDPE"),
     omit("cap"),
     recast("sleeve", "PVC", "PP"),

@@ -6,8 +6,9 @@ import ./input { Grams, Percent }
 import ./planning { Plan }
 import ./recovery { Contamination, Fate }
 import ./recyclability { Assessment, DistrictResult, Responsibility }
+import ./redesign { Change }
 import ./rules { Grade, Rules }
-import ./substitution { Change, GradeChange }
+import ./substitution { GradeChange }
 
 // `rules` are those that the assessment was made by.
 pub fn text(rules: Rules, assessment: Assessment) -> Text {

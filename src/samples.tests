@@ -1,8 +1,8 @@
 // Sample input that the tests share.
 import ./design { Area, Attachment, Design, Package, Part, Weight }
 import ./input { Length }
+import ./redesign { Change, MaterialChange, MethodChange, Omission }
 import ./rules { District, Rules, Service }
-import ./substitution { Change, MaterialChange, MethodChange, Omission }
 
 pub const rules_json: Str = embed "../example/rules.json"
 pub const bottle_json: Str = embed "../example/bottle.json"

@@ -97,7 +97,7 @@ fn visible_material(piece: [Part]) -> Text {
   most_visible(areas_by_material(piece, covering_areas(piece)), weights_by_material(piece))
 }
 
-fn most_visible(areas: Map<Text, i128>, weights: Map<Text, Grams>) -> Text {
+fn most_visible(areas: Map<Text, i128>, weights: Map<Str, Grams>) -> Text {
   areas.keys().min_by(material => (-areas[material], -weights[material], material[..]))
     else panic("a piece has a part")
 }
@@ -142,8 +142,8 @@ fn floats(rules: Rules, piece: [Part], liquid: Density) -> Bool {
   denominator.mul_int(weight.units).compare(numerator.mul_int(liquid.units)) < 0
 }
 
-pub fn weights_by_material(parts: [Part]) -> Map<Text, Grams> {
-  var weights = Map<Text, Grams>()
+pub fn weights_by_material(parts: [Part]) -> Map<Str, Grams> {
+  var weights = Map<Str, Grams>()
   for part in parts { weights.get_or_insert(part.material, 0) += part.grams }
   weights
 }

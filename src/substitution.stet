@@ -1,15 +1,10 @@
 // Tries each substitution that the association offers, and keeps those that raise a grade.
-import ./design { Link, Package, Part }
+import ./design { Design, Package }
 import ./input { Grams }
 import ./promises
 import ./recovery { Outcome }
+import ./redesign { Change }
 import ./rules { Grade, Rules }
-
-// Only a plan leaves a part out.
-pub type Change = material(MaterialChange) | method(MethodChange) | leave_out(Omission)
-pub data MaterialChange { part: Text, instead_of: Text, material: Text }
-pub data MethodChange { part: Text, to: Text, instead_of: Text, method: Text }
-pub data Omission { part: Text }
 
 pub data Substitution {
   change: Change,
@@ -20,34 +15,39 @@ pub data Substitution {
 
 pub data GradeChange { district: Text, from: Text, to: Text, recovered_grams: Grams }
 
-// `outcomes` has the unchanged package's outcome in each district.
-pub fn find(rules: Rules, package: Package, outcomes: [Outcome]) -> List<Substitution> {
+// `package` is the design's own, and `outcomes` has its outcome in each district.
+pub fn find(
+  rules: Rules,
+  design: Design,
+  package: Package,
+  outcomes: [Outcome],
+) -> List<Substitution> {
   require outcomes.size == rules.tables.districts.size
+  proved require package.is_of(design)
   proved require every outcome in outcomes { rules.tables.grades.has(outcome.grade) }
-  claim every substitution in result {
-    was_tried(rules, package, grades_of(outcomes), substitution)
-  }
+  claim every substitution in result { was_tried(rules, design, grades_of(outcomes), substitution) }
 
   claim every substitution in result {
     substitution.change is not :leave_out(_)
-      and promises.is_permitted(package.parts, substitution.change)
+      and promises.is_permitted(design.parts, substitution.change)
   }
 
   var found = List<Substitution>()
-  each_candidate(rules, package, (change, changed) => {
+  for change in redesign.offers(rules, design) {
     invariant every substitution in found {
-      was_tried(rules, package, grades_of(outcomes), substitution)
+      was_tried(rules, design, grades_of(outcomes), substitution)
     }
 
     // Without this, the claim on what's permitted takes the prover's longer search.
     invariant every substitution in found {
       substitution.change is not :leave_out(_)
-        and promises.is_permitted(package.parts, substitution.change)
+        and promises.is_permitted(design.parts, substitution.change)
     }
 
-    tried = compare(rules, change, changed, outcomes)
+    if not change.is_substitution() { continue }
+    tried = compare(rules, change, package.revised(redesign.apply(design, [change])), outcomes)
     if not tried.raises.is_empty() { found.push(tried) }
-  })
+  }
 
   found.sorted_by(substitution => substitution.rank())
 }
@@ -56,38 +56,14 @@ pub spec fn grades_of(outcomes: [Outcome]) -> [Text] {
   outcomes.map(outcome => Text(outcome.grade.name))
 }
 
-// It raises a grade, and its lists come from grading the package with just that change.
-pub spec fn was_tried(rules: Rules, package: Package, grades: [Text], found: Substitution) -> Bool {
+// It raises a grade, and its lists come from grading the design with just that change.
+pub spec fn was_tried(rules: Rules, design: Design, grades: [Text], found: Substitution) -> Bool {
   opaque
-  not found.raises.is_empty() and any changed: Package {
-    is_change(package, found.change, changed)
-      and promises.lists_moves(rules.tables.grades, moves_to(rules, grades, changed), found)
-  }
-}
-
-pub spec fn is_change(package: Package, change: Change, changed: Package) -> Bool {
-  match change {
-    :material(swap) => changed.links == package.links and any position, part in package.parts {
-      part.name == swap.part
-        and part.material == swap.instead_of
-        and changed.parts
-          == package.parts.with_item_at(position, Part { ..part, material: swap.material })
+  not found.raises.is_empty() and redesign.is_about(design, found.change) and any revision: Design {
+    promises.is_redesign(design, found.change, revision) and any changed: Package {
+      changed.is_of(revision)
+        and promises.lists_moves(rules.tables.grades, moves_to(rules, grades, changed), found)
     }
-    :method(swap) => changed.parts == package.parts and any link in package.links {
-      package.parts[link.from].name == swap.part
-        and package.parts[link.to].name == swap.to
-        and link.method == swap.instead_of
-        and changed.links.size == package.links.size
-        and every position, other in package.links {
-          changed.links[position]
-            == if other.is_same_attachment(link) {
-              Link { ..other, method: swap.method }
-            } else {
-              other
-            }
-        }
-    }
-    :leave_out(_) => false
   }
 }
 
@@ -105,43 +81,6 @@ pub spec fn moves_to(rules: Rules, grades: [Text], changed: Package) -> [GradeCh
 // The best substitution helps in the most districts, harms in the fewest, and then recovers most.
 fn Substitution.rank(self) -> (Int, Int, i128) {
   (-@raises.size, @lowers.size, -@raises.sum(moved => i128(moved.recovered_grams.units)))
-}
-
-fn each_candidate(rules: Rules, package: Package, visit: fn(Change, Package)) {
-  for position, part in package.parts {
-    for swap in material_changes(rules, part) {
-      visit(:material(swap), (copy package).with_material(position, swap.material))
-    }
-  }
-
-  for position, link in package.links {
-    for swap in method_changes(rules, package, position) {
-      visit(:method(swap), (copy package).with_method(link, swap.method))
-    }
-  }
-}
-
-// The substitutions that the rules offer for a part, in their order.
-pub fn material_changes(rules: Rules, part: Part) -> List<MaterialChange> {
-  if part.fixed { return [] }
-  alternatives(rules.tables.roles[part.role], part.material)
-    .map(material => MaterialChange { part: part.name, instead_of: part.material, material })
-}
-
-// The same for the attachment at a position. One that's listed twice only has them the first time.
-pub fn method_changes(rules: Rules, package: Package, position: Size) -> List<MethodChange> {
-  link = package.links[position]
-  if package.links[..position].any(earlier => earlier.is_same_attachment(link)) { return [] }
-  alternatives(rules.tables.methods[link.method], link.method).map(method => MethodChange {
-    part: package.parts[link.from].name,
-    to: package.parts[link.to].name,
-    instead_of: link.method,
-    method,
-  })
-}
-
-fn alternatives(offered: [Text], current: Str) -> List<Text> {
-  Set.of(offered).keys().filter(other => other != current)
 }
 
 fn compare(rules: Rules, change: Change, changed: Package, outcomes: [Outcome]) -> Substitution {

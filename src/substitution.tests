@@ -1,5 +1,6 @@
-import ./design { Attachment, Design }
+import ./design { Attachment }
 import ./recyclability
+import ./redesign { MaterialChange, MethodChange }
 import ./samples
 
 fn suggested(design: Design, rules_json: Str = samples.rules_json) -> List<Substitution> {

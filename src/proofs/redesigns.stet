@@ -1,5 +1,5 @@
-// A substitution is tried on a changed package, and a member makes it in a changed design. These
-// show that both come to the same package, and so to the same grades.
+// A substitution or a plan is graded on one package, and the member's new design on another. These
+// show that both are the same package, and so get the same grades.
 part of recyclability
 
 proof fn promises_are_kept(
@@ -9,8 +9,15 @@ proof fn promises_are_kept(
   before: Assessment,
   after: Assessment,
 ) {
+  spec grades = before.districts.map(found => found.grade)
+
   require any package: Package { package.is_of(design) and is_graded(rules, package, before) }
+  require every found in before.substitutions {
+    substitution.was_tried(rules, design, grades, found)
+  }
+
   require any remade: Package { remade.is_of(redesign) and is_graded(rules, remade, after) }
+
   claim every suggested in before.substitutions {
     if promises.is_redesign(design, suggested.change, redesign) {
       not suggested.raises.is_empty()
@@ -22,7 +29,6 @@ proof fn promises_are_kept(
     }
   }
 
-  spec grades = before.districts.map(found => found.grade)
   prove every package: Package {
     every remade: Package {
       every suggested in before.substitutions {
@@ -56,7 +62,7 @@ proof fn tried_package_is_remade(
   suggested: Substitution,
 ) {
   require package.is_of(design), remade.is_of(redesign)
-  require substitution.was_tried(rules, package, grades, suggested)
+  require substitution.was_tried(rules, design, grades, suggested)
   require promises.is_redesign(design, suggested.change, redesign)
   claim not suggested.raises.is_empty()
   claim promises.lists_moves(
@@ -65,24 +71,16 @@ proof fn tried_package_is_remade(
     suggested,
   )
 
-  prove every changed: Package {
-    if substitution.is_change(package, suggested.change, changed) { identical(changed, remade) }
+  prove every revision: Design {
+    every changed: Package {
+      if promises.is_redesign(design, suggested.change, revision) and changed.is_of(revision) {
+        identical(changed, remade)
+      }
+    }
   } by {
-    change_is_redesign(design, redesign, package, suggested.change, changed)
+    prove revision.parts == redesign.parts and revision.attachments == redesign.attachments
     design_has_one_package(redesign, changed, remade)
   }
-}
-
-proof fn change_is_redesign(
-  design: Design,
-  redesign: Design,
-  package: Package,
-  change: Change,
-  changed: Package,
-) {
-  require package.is_of(design), substitution.is_change(package, change, changed)
-  require promises.is_redesign(design, change, redesign)
-  claim changed.is_of(redesign)
 }
 
 proof fn design_has_one_package(design: Design, a: Package, b: Package) {
