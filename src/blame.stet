@@ -1,14 +1,15 @@
 // Finds the parts that are responsible for each loss.
-part proofs/contaminants
+part proofs/contaminants, proofs/responsibilities
 
 import graph
 import ./design { Package, Part }
+import ./input { Grams }
 import ./journey
 import ./positions { positions_where }
 import ./promises
 import ./recovery { Fate, Outcome }
 import ./rules { Destination, District, Rules, Stage, Test }
-import ./sorting
+import ./sorting { Looks }
 
 pub type Fault =
   | contaminates(Text)       // This stream can't take so much of its material.
@@ -16,7 +17,10 @@ pub type Fault =
   | diverts(Text)            // It makes this stage send a recoverable piece the wrong way.
   | unrecovered              // It isn't recovered, and no other part is to blame for that.
 
-pub data Culprit { part: Size, fault: Fault }
+// Several parts can be responsible for the same loss, so these weights may overlap.
+pub data Responsibility { part: Text, fault: Fault, lost_parts: List<Text>, lost_grams: Grams }
+
+data Culprit { part: Size, fault: Fault }
 
 // One package's outcome in one district.
 type Inquiry {
@@ -26,8 +30,74 @@ type Inquiry {
   outcome: read Outcome,
 }
 
+// The parts that are responsible for losses in one district, with the costliest first.
+pub fn responsibilities(
+  rules: Rules,
+  district: District,
+  package: Package,
+  outcome: Outcome,
+) -> List<Responsibility> {
+  proved require outcome.fates_match_journeys()
+  proved require promises.is_judged(
+    rules, district, package.parts, outcome.fates, outcome.contaminations,
+  )
+  claim promises.accounts_for_each_loss(package.parts, outcome.fates, result)
+  claim promises.blames_contaminants(rules, package.parts, outcome.fates, result)
+
+  culprits = List.filled_by(
+    package.parts.size,
+    position => culprits_of(rules, district, package, outcome, position),
+  )
+  found = by_culprit(package.parts, culprits)
+  proof culprits_are_named(rules, package.parts, outcome.fates, culprits, found)
+  found
+}
+
+// `culprits` has those who are responsible for the loss of each part.
+fn by_culprit(parts: [Part], culprits: [List<Culprit>]) -> List<Responsibility> {
+  proved require culprits.size == parts.size
+  claim names_just(parts, culprits, result)
+
+  losses = losses_of(culprits)
+  found = losses.map((culprit, lost) => Responsibility {
+    part: parts[culprit.part].name,
+    fault: culprit.fault,
+    lost_parts: lost.map(position => Text(parts[position].name)),
+    lost_grams: lost.sum(position => parts[position].grams),
+  })
+
+  found.sorted_by(responsibility => -responsibility.lost_grams)
+}
+
+// The positions of the parts that each culprit has lost.
+fn losses_of(culprits: [List<Culprit>]) -> Map<Culprit, List<Size>> {
+  claim every culprit: Culprit {
+    every lost: Size {
+      (result.get(culprit) is some(positions) and positions.has(lost))
+        == (lost < culprits.size and culprits[lost].has(culprit))
+    }
+  }
+
+  var losses = Map<Culprit, List<Size>>()
+  for position, responsible in culprits {
+    for index, next in responsible {
+      invariant every culprit: Culprit {
+        every lost: Size {
+          (losses.get(culprit) is some(positions) and positions.has(lost))
+            == ((lost < position and culprits[lost].has(culprit))
+              or (lost == position and responsible[..index].has(culprit)))
+        }
+      }
+
+      losses.get_or_insert(next, []).push(position)
+    }
+  }
+
+  losses
+}
+
 // Returns the parts that are responsible for the loss of the part at `position`.
-pub fn culprits(
+fn culprits_of(
   rules: Rules,
   district: District,
   package: Package,
@@ -68,13 +138,7 @@ pub fn all_contaminants(package: Package, outcome: Outcome) -> List<Size> {
 
 // A lost part has a culprit. If it's spoiled, those said to contaminate are its stream's
 // contaminants.
-pub spec fn explains(
-  rules: Rules,
-  parts: [Part],
-  fates: [Fate],
-  lost: Int,
-  found: [Culprit],
-) -> Bool {
+spec fn explains(rules: Rules, parts: [Part], fates: [Fate], lost: Int, found: [Culprit]) -> Bool {
   0 <= lost < fates.size
     and found.is_empty() == (fates[lost] is :recovered(_))
     and every suspect: Size {
@@ -172,7 +236,7 @@ fn Inquiry.diverters(self, position: Size) -> List<Culprit> {
     piece = @parts_at(members)
     test = @last_chance(part, stage, piece) else continue
     if @is_carried_off(part, test, piece) { return [] }
-    return sorting.deciding_parts(@rules, test, piece)
+    return deciding_parts(@rules, test, piece)
       .map(member => Culprit { part: members[member], fault: :diverts(stage.name) })
   }
 
@@ -218,6 +282,56 @@ fn Inquiry.is_recoverable_alone(self, part: Part, start: Destination) -> Bool {
   next is :stream(stream)
     and @rules.tables.streams[stream].recovers.has(part.material)
     and @district.collects(part.material)
+}
+
+// Returns the positions in `piece` of the parts that a test's answer comes from.
+fn deciding_parts(rules: Rules, test: Test, piece: [Part]) -> List<Size> {
+  // A part of which nothing shows is never blamed for what an optical sorter sees.
+  claim if test is :looks_like(_) {
+    every position in result { position < piece.size and shows(piece, piece[position]) }
+  }
+
+  match test {
+    :made_of(_) => parts_made_of(piece, sorting.main_material(piece))
+    :looks_like(_) => parts_deciding_looks(piece)
+    :contains(_) | :floats_in(_) | :smaller_than(_) => {
+      answer = sorting.passes(rules, test, piece)
+      positions_where(
+        piece.size,
+        position => sorting.passes(rules, test, [piece[position]]) == answer,
+      )
+    }
+  }
+}
+
+// The part has more surface than all of the piece's parts that cover it.
+spec fn shows(piece: [Part], part: Part) -> Bool {
+  part.surface_cm2.units > sorting.surface_over(piece, part.name)
+}
+
+fn parts_made_of(piece: [Part], material: Str) -> List<Size> {
+  positions_where(piece.size, position => piece[position].material == material)
+}
+
+// Of the parts that show, those of the material that shows most, and each of another material whose
+// surface alone keeps the main material from showing most.
+fn parts_deciding_looks(piece: [Part]) -> List<Size> {
+  looks = Looks.new(piece)
+  seen = looks.material()
+  main = sorting.main_material(piece)
+  by_name = Map.of_pairs(List.filled_by(piece.size, index => (piece[index].name[..], index)))
+  positions_where(piece.size, position => {
+    part = piece[position]
+    if looks.area_shown(part) == 0 { return false }
+    if part.material == seen { return true }
+    under: read Part? = if part.covers is some(name) and by_name.get(name) is some(index) {
+      piece[index]
+    } else {
+      none
+    }
+
+    part.material != main and looks.material_without(part, under) == main
+  })
 }
 
 fn Inquiry.piece_of(self, position: Size, grouping: journey.Grouping) -> List<Size> {

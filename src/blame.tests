@@ -1,7 +1,7 @@
 import ./design { Area, Attachment, Design, Weight }
-import ./input { Grams }
+import ./model
 import ./recovery
-import ./recyclability { Responsibility }
+import ./recyclability
 import ./rules { Route }
 import ./samples { attach, loose, part }
 
@@ -11,7 +11,7 @@ fn blamed(district_name: Str, design: Design, lost: Str) -> List<(Text, Fault)> 
   district = samples.district(district_name)
   package = samples.checked(design)
   position = design.parts.find_where(part => part.name == lost) else panic("no such part")
-  culprits(rules, district, package, recovery.evaluate(rules, district, package), position)
+  culprits_of(rules, district, package, recovery.evaluate(rules, district, package), position)
     .map(culprit => (Text(design.parts[culprit.part].name), culprit.fault))
 }
 
@@ -146,6 +146,23 @@ test "labels that only matter together aren't named" {
   // Without both paper bands the bottle would show 450 cm² to the top's 400, but without one, 350.
   design = with_band(banded_bottle(400, 100), "neck", "paper", 100)
   expect blamed("Ñuñoa", design, "bottle") == [("top", :diverts("optical sorter"))]
+}
+
+test "just the parts that can be seen decide a piece's looks, however they're layered" {
+  var piece = List<Part>()
+  for name in ["inner", "middle", "outer"] {
+    under = piece.get(each(0..=piece.size))
+    piece.push(Part {
+      ..part(name, each("PET", "PVC", "paper"), 1),
+      surface_cm2: each(0, 10, 20),
+      covers: under.map(covered => Text(covered.name)),
+    })
+  }
+
+  rules = samples.example_rules()
+  looks: Test = :looks_like(["PET"])
+  expect deciding_parts(rules, looks, piece).map(position => piece[position])
+    == piece.filter(member => model.tips(rules.tables, looks, piece, member))
 }
 
 test "a steel cap that pulls its bottle into the scrap is named" {

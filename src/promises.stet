@@ -1,12 +1,12 @@
 // The rules that `assess` is proved to keep. They're stated of just what it's given and what it
 // returns, so they don't rely on any of the steps between.
-import ./blame { Fault }
+import ./blame { Fault, Responsibility }
 import ./country { Country, GradeTally }
 import ./design { Attachment, Design, Part }
 import ./input { Grams }
 import ./planning { Plan }
 import ./recovery { Contamination, Fate }
-import ./recyclability { Assessment, DistrictResult, PartResult, Responsibility }
+import ./recyclability { Assessment, DistrictResult, PartResult }
 import ./redesign { Change, MethodChange }
 import ./rules { District, Grade, Rules, Stage, Stream }
 import ./substitution { GradeChange, Substitution }

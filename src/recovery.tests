@@ -1,3 +1,4 @@
+import ./blame { Responsibility }
 import ./design { Attachment, Design }
 import ./recyclability
 import ./rules { Service, Stage }
@@ -138,7 +139,7 @@ test "a district may have no services, and a service may go straight to a stream
   design.parts[1].grams = 0.9
   spoiled = recyclability.assess(rules, design).districts[2]
   expect spoiled.grade == "F" and spoiled.recovered_grams == 0
-  expect spoiled.responsible[0] == recyclability.Responsibility {
+  expect spoiled.responsible[0] == Responsibility {
     part: "cap",
     fault: :contaminates("PET flake"),
     lost_parts: ["bottle"],

@@ -2,7 +2,7 @@
 part proofs/results, proofs/grades, proofs/redesigns
 
 import json { Json }
-import ./blame { Culprit, Fault }
+import ./blame { Responsibility }
 import ./country { Country }
 import ./design { Design, Package, Part }
 import ./input { Grams, Invalid }
@@ -49,9 +49,6 @@ pub data PartResult {
   stages: List<Text>,
   fate: Fate,
 }
-
-// Several parts can be responsible for the same loss, so these weights may overlap.
-pub data Responsibility { part: Text, fault: Fault, lost_parts: List<Text>, lost_grams: Grams }
 
 pub Assessment is Json
 
@@ -290,7 +287,7 @@ fn district_result(
     discarded_grams: outcome.discarded,
     parts,
     contaminations: outcome.contaminations,
-    responsible: responsibilities(rules, district, package, outcome),
+    responsible: blame.responsibilities(rules, district, package, outcome),
   }
 
   proof grade_is_fair(rules, district, package, outcome, found)
@@ -328,69 +325,4 @@ fn part_result(rules: Rules, package: Package, outcome: Outcome, position: Size)
     stages: trip.stages.map(index => Text(rules.tables.stages[index].name)),
     fate: outcome.fates[position],
   }
-}
-
-fn responsibilities(
-  rules: Rules,
-  district: District,
-  package: Package,
-  outcome: Outcome,
-) -> List<Responsibility> {
-  proved require outcome.fates_match_journeys()
-  proved require promises.is_judged(
-    rules, district, package.parts, outcome.fates, outcome.contaminations,
-  )
-  claim promises.accounts_for_each_loss(package.parts, outcome.fates, result)
-  claim promises.blames_contaminants(rules, package.parts, outcome.fates, result)
-
-  culprits = List.filled_by(
-    package.parts.size,
-    position => blame.culprits(rules, district, package, outcome, position),
-  )
-  found = by_culprit(package.parts, culprits)
-  proof culprits_are_named(rules, package.parts, outcome.fates, culprits, found)
-  found
-}
-
-// `culprits` has those who are responsible for the loss of each part.
-fn by_culprit(parts: [Part], culprits: [List<Culprit>]) -> List<Responsibility> {
-  proved require culprits.size == parts.size
-  claim names_just(parts, culprits, result)
-
-  losses = losses_of(culprits)
-  found = losses.map((culprit, lost) => Responsibility {
-    part: parts[culprit.part].name,
-    fault: culprit.fault,
-    lost_parts: lost.map(position => Text(parts[position].name)),
-    lost_grams: lost.sum(position => parts[position].grams),
-  })
-
-  found.sorted_by(responsibility => -responsibility.lost_grams)
-}
-
-// The positions of the parts that each culprit has lost.
-fn losses_of(culprits: [List<Culprit>]) -> Map<Culprit, List<Size>> {
-  claim every culprit: Culprit {
-    every lost: Size {
-      (result.get(culprit) is some(positions) and positions.has(lost))
-        == (lost < culprits.size and culprits[lost].has(culprit))
-    }
-  }
-
-  var losses = Map<Culprit, List<Size>>()
-  for position, responsible in culprits {
-    for index, next in responsible {
-      invariant every culprit: Culprit {
-        every lost: Size {
-          (losses.get(culprit) is some(positions) and positions.has(lost))
-            == ((lost < position and culprits[lost].has(culprit))
-              or (lost == position and responsible[..index].has(culprit)))
-        }
-      }
-
-      losses.get_or_insert(next, []).push(position)
-    }
-  }
-
-  losses
 }

@@ -1,11 +1,12 @@
 // Words an assessment for a person to read.
 import printf
 import unicode
+import ./blame { Responsibility }
 import ./country { Country }
 import ./input { Grams, Percent }
 import ./planning { Plan }
 import ./recovery { Contamination, Fate }
-import ./recyclability { Assessment, DistrictResult, Responsibility }
+import ./recyclability { Assessment, DistrictResult }
 import ./redesign { Change }
 import ./rules { Grade, Rules }
 import ./substitution { GradeChange }

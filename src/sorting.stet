@@ -3,7 +3,6 @@
 import big
 import ./design { Part }
 import ./input { Density, Grams }
-import ./positions { positions_where }
 import ./rules { Destination, Rules, Stage, Test }
 
 // The piece is put to the stage's tests from the one at `first_route` on.
@@ -21,41 +20,11 @@ pub fn destination(
 pub fn passes(rules: Rules, test: Test, piece: [Part]) -> Bool {
   match test {
     :made_of(materials) => materials.has(main_material(piece))
-    :looks_like(materials) => materials.has(visible_material(piece))
+    :looks_like(materials) => materials.has(Looks.new(piece).material())
     :contains(materials) => piece.any(part => materials.has(part.material))
     :floats_in(density) => floats(rules, piece, density)
     :smaller_than(hole) => piece.all(part => part.size_mm < hole)
   }
-}
-
-// Returns the positions in `piece` of the parts that a test's answer comes from.
-pub fn deciding_parts(rules: Rules, test: Test, piece: [Part]) -> List<Size> {
-  // A part of which nothing shows is never blamed for what an optical sorter sees.
-  claim if test is :looks_like(_) {
-    every position in result { position < piece.size and shows(piece, piece[position]) }
-  }
-
-  match test {
-    :made_of(_) => parts_made_of(piece, main_material(piece))
-    :looks_like(_) => parts_deciding_looks(piece)
-    :contains(_) | :floats_in(_) | :smaller_than(_) => {
-      answer = passes(rules, test, piece)
-      positions_where(piece.size, position => passes(rules, test, [piece[position]]) == answer)
-    }
-  }
-}
-
-// The part has more surface than all of the piece's parts that cover it.
-spec fn shows(piece: [Part], part: Part) -> Bool {
-  part.surface_cm2.units > surface_over(piece, part.name)
-}
-
-spec fn surface_over(piece: [Part], name: Text) -> Int {
-  piece.sum(over => if over.covers == name { over.surface_cm2.units } else { 0 })
-}
-
-fn parts_made_of(piece: [Part], material: Str) -> List<Size> {
-  positions_where(piece.size, position => piece[position].material == material)
 }
 
 // Ties go by name, so that the order in which a member lists the parts can't change a grade.
@@ -65,51 +34,45 @@ pub fn main_material(piece: [Part]) -> Text {
     else panic("a piece has a part")
 }
 
-// Of the parts that show, those of the material that shows most, and each of another material whose
-// surface alone keeps the main material from showing most.
-fn parts_deciding_looks(piece: [Part]) -> List<Size> {
+// How much an optical sorter sees of each part of a piece, and of each material.
+pub type Looks { covering: Map<Text, i128>, areas: Map<Str, i128>, weights: Map<Str, Grams> }
+
+pub fn Looks.new(piece: [Part]) -> Looks {
   covering = covering_areas(piece)
-  areas = areas_by_material(piece, covering)
-  weights = weights_by_material(piece)
-  seen = most_visible(areas, weights)
-  main = main_material(piece)
-  by_name = Map.of_pairs(List.filled_by(piece.size, index => (Text(piece[index].name), index)))
-  positions_where(piece.size, position => {
-    part = piece[position]
-    shown = showing(part, covering.get(part.name) else 0)
-    if shown == 0 { return false }
-    if part.material == seen { return true }
-
-    // Without its surface, the part shows nothing, and hides nothing of the one under it.
-    var without = copy areas
-    without[part.material] -= shown
-    if part.covers is some(name) and by_name.get(name) is some(index) {
-      under = piece[index]
-      without[under.material] += showing(under, covering[name] - i128(part.surface_cm2.units))
-        - showing(under, covering[name])
-    }
-
-    part.material != main and most_visible(without, weights) == main
-  })
-}
-
-fn visible_material(piece: [Part]) -> Text {
-  most_visible(areas_by_material(piece, covering_areas(piece)), weights_by_material(piece))
-}
-
-fn most_visible(areas: Map<Text, i128>, weights: Map<Str, Grams>) -> Text {
-  areas.keys().min_by(material => (-areas[material], -weights[material], material[..]))
-    else panic("a piece has a part")
-}
-
-// How much of each material shows.
-fn areas_by_material(piece: [Part], covering: Map<Text, i128>) -> Map<Text, i128> {
-  var areas = Map<Text, i128>()
+  var areas = Map<Str, i128>()
   for part in piece {
     areas.get_or_insert(part.material, 0) += showing(part, covering.get(part.name) else 0)
   }
 
-  areas
+  Looks { covering, areas, weights: weights_by_material(piece) }
+}
+
+// The material that shows most.
+pub fn Looks.material(self) -> Str { @most_visible(@areas) }
+
+// The material that would show most if one part had no surface. It would then show nothing, and
+// hide nothing of the part that's `under` it in the piece.
+pub fn Looks.material_without(self, part: Part, under: read Part?) -> Str {
+  var areas = copy @areas
+  areas[part.material] -= @area_shown(part)
+  if under is some(covered) {
+    still_covered = @covering[covered.name] - i128(part.surface_cm2.units)
+    areas[covered.material] += showing(covered, still_covered) - @area_shown(covered)
+  }
+
+  @most_visible(areas)
+}
+
+pub fn Looks.area_shown(self, part: Part) -> i128 { showing(part, @covering.get(part.name) else 0) }
+
+fn Looks.most_visible(self, areas: Map<Str, i128>) -> Str {
+  areas.keys().min_by(material => (-areas[material], -@weights[material], material[..]))
+    else panic("a piece has a part")
+}
+
+// The total surface of the piece's parts that cover the named one.
+pub spec fn surface_over(piece: [Part], name: Text) -> Int {
+  piece.sum(over => if over.covers == name { over.surface_cm2.units } else { 0 })
 }
 
 // For the name of each part that's covered, the total surface of the parts that cover it.
@@ -142,7 +105,7 @@ fn floats(rules: Rules, piece: [Part], liquid: Density) -> Bool {
   denominator.mul_int(weight.units).compare(numerator.mul_int(liquid.units)) < 0
 }
 
-pub fn weights_by_material(parts: [Part]) -> Map<Str, Grams> {
+fn weights_by_material(parts: [Part]) -> Map<Str, Grams> {
   var weights = Map<Str, Grams>()
   for part in parts { weights.get_or_insert(part.material, 0) += part.grams }
   weights

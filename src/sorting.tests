@@ -1,7 +1,8 @@
-import ./model
 import ./samples { part }
 
 fn meets(test: Test, piece: [Part]) -> Bool { passes(samples.example_rules(), test, piece) }
+
+fn visible_material(piece: [Part]) -> Text { Looks.new(piece).material() }
 
 test "a piece is made of the material that weighs most in all" {
   piece = [part("tray", "PET", 5), part("lid", "PP", 3), part("handle", "PP", 3)]
@@ -22,23 +23,6 @@ test "a sleeve is mistaken for the bottle once it hides more than half" {
   expect visible_material([bottle, Part { ..sleeve, surface_cm2: 50.01 }]) == "PVC"
   expect visible_material([bottle, Part { ..sleeve, surface_cm2: 500 }]) == "PVC"
   expect visible_material([sleeve]) == "PVC"
-}
-
-test "just the parts that can be seen decide a piece's looks, however they're layered" {
-  var piece = List<Part>()
-  for name in ["inner", "middle", "outer"] {
-    under = piece.get(each(0..=piece.size))
-    piece.push(Part {
-      ..part(name, each("PET", "PVC", "paper"), 1),
-      surface_cm2: each(0, 10, 20),
-      covers: under.map(covered => Text(covered.name)),
-    })
-  }
-
-  rules = samples.example_rules()
-  looks: Test = :looks_like(["PET"])
-  expect deciding_parts(rules, looks, piece).map(position => piece[position])
-    == piece.filter(member => model.tips(rules.tables, looks, piece, member))
 }
 
 test "a piece floats only if it's less dense than the liquid" {
