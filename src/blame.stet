@@ -1,4 +1,9 @@
 // Finds the parts that are responsible for each loss.
+//
+// A part that's lost to a spoiled stream is blamed on the contaminants, and on what holds them on.
+// Any other is blamed on the parts that sent it the wrong way, or failing that, on itself.
+//
+// A piece's *body* is all its parts of the main material, whatever their roles.
 part proofs/contaminants, proofs/responsibilities
 
 import graph
@@ -115,25 +120,10 @@ fn culprits_of(
   match outcome.fates[position] {
     :recovered(_) => []
     :spoiled(stream) => inquiry.spoilers(stream)
-    // A piece that's thrown away whole is lost for whatever reason its body is.
-    :left_behind | :rejected(_) => inquiry.diverters_or_itself(inquiry.body_of(position))
+    // A piece that's thrown away whole is lost for whatever reason its main part is.
+    :left_behind | :rejected(_) => inquiry.diverters_or_itself(inquiry.main_part_with(position))
     :dissolved(_) | :wrong_stream(_) | :not_collected(_) => inquiry.diverters_or_itself(position)
   }
-}
-
-// The parts that are in a stream which gets too much of their material, even if that costs no other
-// part its recovery.
-pub fn all_contaminants(package: Package, outcome: Outcome) -> List<Size> {
-  proved require outcome.trace.journeys.size == package.parts.size
-  claim result == listed_positions(package, outcome)
-
-  positions_where(
-    package.parts.size,
-    position => outcome.contaminations.any(
-      found => found.material == package.parts[position].material
-        and outcome.trace.journeys[position].ends_in(found.stream)
-    ),
-  )
 }
 
 // A lost part has a culprit. If it's spoiled, those said to contaminate are its stream's
@@ -150,6 +140,25 @@ spec fn explains(rules: Rules, parts: [Part], fates: [Fate], lost: Int, found: [
     }
 }
 
+// Every part that's a contaminant, even if that costs no other part its recovery.
+pub fn all_contaminants(package: Package, outcome: Outcome) -> List<Size> {
+  proved require outcome.trace.journeys.size == package.parts.size
+  claim result == listed_positions(package, outcome)
+
+  positions_where(package.parts.size, position => is_contaminant(package, outcome, position))
+}
+
+// The part ends in a stream that gets too much of its material.
+fn is_contaminant(package: Package, outcome: Outcome, position: Size) -> Bool {
+  claim result
+    == (outcome.trace.journeys[position].place is :sent(:stream(name))
+      and promises.is_listed(outcome.contaminations, name, package.parts[position].material))
+
+  material = package.parts[position].material
+  outcome.trace.journeys[position].place is :sent(:stream(name))
+    and outcome.contaminations.any(found => found.stream == name and found.material == material)
+}
+
 fn Inquiry.spoilers(self, stream: Str) -> List<Culprit> {
   claim if any suspect in 0..@package.parts.size { @has_listed_material(suspect, stream) } {
     not result.is_empty()
@@ -162,26 +171,23 @@ fn Inquiry.spoilers(self, stream: Str) -> List<Culprit> {
     }
   }
 
-  contaminants = @contaminants(stream)
-  holders = @holders(contaminants, stream).filter(position => not @contaminates(position, stream))
+  contaminants = @contaminants_in(stream)
+  holders =
+    @holders(contaminants, stream).filter(part => not is_contaminant(@package, @outcome, part))
   contaminants.map(part => Culprit { part, fault: :contaminates(stream) })
     + holders.map(part => Culprit { part, fault: :holds_contaminant(stream) })
 }
 
-fn Inquiry.contaminants(self, stream: Str) -> List<Size> {
+fn Inquiry.contaminants_in(self, stream: Str) -> List<Size> {
   claim every position: Size {
     result.has(position) == @has_listed_material(position, stream)
   }
 
-  positions_where(@package.parts.size, position => @contaminates(position, stream))
-}
-
-fn Inquiry.contaminates(self, position: Size, stream: Str) -> Bool {
-  claim result == @has_listed_material(position, stream)
-
-  material = @package.parts[position].material
-  @outcome.trace.journeys[position].ends_in(stream)
-    and @outcome.contaminations.any(found => found.stream == stream and found.material == material)
+  positions_where(
+    @package.parts.size,
+    position => @outcome.trace.journeys[position].ends_in(stream)
+      and is_contaminant(@package, @outcome, position),
+  )
 }
 
 // The unwanted parts, such as glue, through which a contaminant is still attached to a wanted one.
@@ -208,67 +214,95 @@ fn Inquiry.holders(self, contaminants: [Size], stream: Str) -> List<Size> {
   positions_where(count, position => dominators.immediate_dominator(position) == root)
 }
 
-// The heaviest part of the main material, in the piece that a part ended in.
-fn Inquiry.body_of(self, position: Size) -> Size {
-  piece = @piece_of(position, journey.group(@package.parts.size, @outcome.trace.intact))
-  material = sorting.main_material(@parts_at(piece))
-  piece
-      .filter(member => @package.parts[member].material == material)
-      .min_by(member => (-@package.parts[member].grams, @package.parts[member].name[..]))
+// The heaviest part of the body, in the piece that a part ended in.
+fn Inquiry.main_part_with(self, position: Size) -> Size {
+  members = @piece_of(position, journey.group(@package.parts.size, @outcome.trace.intact))
+  piece = @parts_at(members)
+  heaviest = body_of(piece).min_by(member => (-piece[member].grams, piece[member].name[..]))
     else panic("some part is made of the main material")
+  members[heaviest]
 }
 
+// The positions in `piece` of the parts of its main material.
+fn body_of(piece: [Part]) -> List<Size> {
+  main = sorting.main_material(piece)
+  positions_where(piece.size, position => piece[position].material == main)
+}
+
+// A test that a stage put a piece to. `members` has the piece's positions in the package.
+type Trial { stage: read Stage, test: Test, members: List<Size>, piece: List<Part> }
+
+// The parts that tipped the test at which a lost part had its last chance, or else the part itself.
 fn Inquiry.diverters_or_itself(self, position: Size) -> List<Culprit> {
   claim not result.is_empty() and every culprit in result { culprit.fault is not :contaminates(_) }
 
-  diverters = @diverters(position)
-  if diverters.is_empty() { [Culprit { part: position, fault: :unrecovered }] } else { diverters }
+  itself = Culprit { part: position, fault: :unrecovered }
+
+  // A part that never had a chance would have been lost even on its own.
+  trial = @last_chance(position) else return [itself]
+  if @is_misfit(@package.parts[position], trial) { return [itself] }
+
+  // Every loss has to name a part, even if none should tip the test.
+  diverters = @diverters(trial)
+  if diverters.is_empty() { [itself] } else { diverters }
 }
 
-// The parts that tipped the last test from which a part could have been recovered on its own.
-fn Inquiry.diverters(self, position: Size) -> List<Culprit> {
+fn Inquiry.diverters(self, trial: Trial) -> List<Culprit> {
   claim every culprit in result { culprit.fault is :diverts(_) }
 
+  deciding_parts(@rules, trial.test, trial.piece)
+    .map(member => Culprit { part: trial.members[member], fault: :diverts(trial.stage.name) })
+}
+
+// The last test that a lost part's piece was put to, of those from which the part would still have
+// been recovered alone.
+//
+// That's always a fork. After any other test, the part alone goes just where its piece does. So it
+// either meets the piece's next test, which is then a later chance, or is lost as it really was.
+fn Inquiry.last_chance(self, position: Size) -> Trial? {
   part = @package.parts[position]
   for index in reverse @outcome.trace.journeys[position].stages {
     stage = @rules.tables.stages[index]
+    if stage.dissolves.has(part.material) { continue }
     members = @piece_of(position, @outcome.trace.sorted_pieces[index])
     piece = @parts_at(members)
-    test = @last_chance(part, stage, piece) else continue
-    if @is_carried_off(part, test, piece) { return [] }
-    return deciding_parts(@rules, test, piece)
-      .map(member => Culprit { part: members[member], fault: :diverts(stage.name) })
-  }
-
-  []
-}
-
-// The last of a stage's tests at which a part would have left its piece, and then been recovered.
-// A test that gives them the same answer needn't be tried, since the part has a later chance too.
-fn Inquiry.last_chance(self, part: Part, stage: Stage, piece: [Part]) -> Test? {
-  if stage.dissolves.has(part.material) { return none }
-
-  var last: Test? = none
-  for step, route in stage.routes {
-    is_taken = sorting.passes(@rules, route.when, piece)
-    if sorting.passes(@rules, route.when, [part]) != is_taken
-        and @is_recoverable_alone(part, sorting.destination(@rules, stage, [part], step)) {
-      last = route.when
+    forks = forks_at(@rules, stage, part, piece)
+    if forks.last_where(fork => @is_recoverable_alone(part, fork.to)) is some(fork) {
+      return Trial { stage, test: fork.test, members, piece }
     }
-
-    if is_taken { break }
   }
 
-  last
+  none
 }
 
-// A label that its bottle would have carried off anyway is the misfit, and no other part is at
-// fault.
-fn Inquiry.is_carried_off(self, part: Part, test: Test, piece: [Part]) -> Bool {
-  main = sorting.main_material(piece)
-  body = piece.filter(member => member.material == main)
-  part.material != main
-    and sorting.passes(@rules, test, body) == sorting.passes(@rules, test, piece)
+// A test that gives a part alone another answer than its piece, and where the part then goes.
+data Fork { test: Test, to: Destination }
+
+// The piece is put to the stage's tests in turn, until it passes one.
+fn forks_at(rules: Rules, stage: Stage, part: Part, piece: [Part]) -> List<Fork> {
+  var forks = List<Fork>()
+  for step, route in stage.routes {
+    match (sorting.passes(rules, route.when, piece), sorting.passes(rules, route.when, [part])) {
+      (false, false) => {}
+      (false, true) => forks.push(Fork { test: route.when, to: route.to })
+      (true, true) => break
+      (true, false) => {
+        later = sorting.route_taken(rules, stage.routes[step + 1..], [part])
+        forks.push(Fork { test: route.when, to: later?.to else stage.otherwise })
+        break
+      }
+    }
+  }
+
+  forks
+}
+
+// The part isn't of the body, and the body alone would have got the same answer as the whole piece.
+// So it's like a label that its bottle would have carried off anyway: no other part is at fault.
+fn Inquiry.is_misfit(self, part: Part, trial: Trial) -> Bool {
+  body = body_of(trial.piece).map(member => trial.piece[member])
+  part.material != body[0].material
+    and sorting.passes(@rules, trial.test, body) == sorting.passes(@rules, trial.test, trial.piece)
 }
 
 fn Inquiry.is_recoverable_alone(self, part: Part, start: Destination) -> Bool {
@@ -284,7 +318,7 @@ fn Inquiry.is_recoverable_alone(self, part: Part, start: Destination) -> Bool {
     and @district.collects(part.material)
 }
 
-// Returns the positions in `piece` of the parts that a test's answer comes from.
+// The positions in `piece` of the parts that tip a test: those that the piece's answer comes from.
 fn deciding_parts(rules: Rules, test: Test, piece: [Part]) -> List<Size> {
   // A part of which nothing shows is never blamed for what an optical sorter sees.
   claim if test is :looks_like(_) {
@@ -292,7 +326,7 @@ fn deciding_parts(rules: Rules, test: Test, piece: [Part]) -> List<Size> {
   }
 
   match test {
-    :made_of(_) => parts_made_of(piece, sorting.main_material(piece))
+    :made_of(_) => body_of(piece)
     :looks_like(_) => parts_deciding_looks(piece)
     :contains(_) | :floats_in(_) | :smaller_than(_) => {
       answer = sorting.passes(rules, test, piece)
@@ -307,10 +341,6 @@ fn deciding_parts(rules: Rules, test: Test, piece: [Part]) -> List<Size> {
 // The part has more surface than all of the piece's parts that cover it.
 spec fn shows(piece: [Part], part: Part) -> Bool {
   part.surface_cm2.units > sorting.surface_over(piece, part.name)
-}
-
-fn parts_made_of(piece: [Part], material: Str) -> List<Size> {
-  positions_where(piece.size, position => piece[position].material == material)
 }
 
 // Of the parts that show, those of the material that shows most, and each of another material whose

@@ -3,18 +3,14 @@
 import big
 import ./design { Part }
 import ./input { Density, Grams }
-import ./rules { Destination, Rules, Stage, Test }
+import ./rules { Destination, Route, Rules, Stage, Test }
 
-// The piece is put to the stage's tests from the one at `first_route` on.
-pub fn destination(
-  rules: Rules,
-  stage: Stage,
-  piece: [Part],
-  first_route: Size = 0,
-) -> Destination {
-  route = stage.routes[first_route..].first_where(route => passes(rules, route.when, piece))
-    else return stage.otherwise
-  route.to
+pub fn destination(rules: Rules, stage: Stage, piece: [Part]) -> Destination {
+  route_taken(rules, stage.routes, piece)?.to else stage.otherwise
+}
+
+pub fn route_taken(rules: Rules, routes: [Route], piece: [Part]) -> read Route? {
+  routes.first_where(route => passes(rules, route.when, piece))
 }
 
 pub fn passes(rules: Rules, test: Test, piece: [Part]) -> Bool {
