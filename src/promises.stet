@@ -36,11 +36,23 @@ pub spec fn keeps_parts_together(rules: Rules, design: Design, found: DistrictRe
 // their attachment. Failing that, they end in the same place.
 pub spec fn travel_together(stages: [Stage], method: Text, a: PartResult, b: PartResult) -> Bool {
   a.service == b.service
-    and ((a.stages == b.stages and a.fate.is_in_same_place(b.fate)) or any step, name in a.stages {
+    and ((a.stages == b.stages and is_same_place(a.fate, b.fate)) or any step, name in a.stages {
       step < b.stages.size
         and a.stages[..step + 1] == b.stages[..step + 1]
         and any stage in stages { stage.name == name and can_part(stage, method, a, b) }
     })
+}
+
+pub spec fn is_same_place(a: Fate, b: Fate) -> Bool {
+  a == b or (stream_of(a) is not none and stream_of(a) == stream_of(b))
+}
+
+// The stream that a part ended in, whether or not it was recovered there.
+pub spec fn stream_of(fate: Fate) -> Text? {
+  match fate {
+    :recovered(name) | :wrong_stream(name) | :not_collected(name) | :spoiled(name) => name
+    :left_behind | :dissolved(_) | :rejected(_) => none
+  }
 }
 
 spec fn can_part(stage: Stage, method: Text, a: PartResult, b: PartResult) -> Bool {
@@ -79,7 +91,7 @@ pub spec fn is_judged(
         and is_excess(stream, load_in(found.stream, parts, fates), found)
     })
     and every position, part in parts {
-      if fates[position].stream() is some(name) {
+      if stream_of(fates[position]) is some(name) {
         streams.get(name) is some(stream)
           and (can_take(stream, load_in(name, parts, fates), part.material)
             or is_listed(contaminations, name, part.material))
@@ -116,7 +128,7 @@ pub spec fn is_collected(district: District, material: Text) -> Bool {
 // The parts whose fates are in a stream.
 pub spec fn load_in(stream: Text, parts: [Part], fates: [Fate]) -> [Part] {
   range_list(0, min(parts.size, fates.size))
-    .filter(position => fates[position].stream() == stream)
+    .filter(position => stream_of(fates[position]) == stream)
     .map(position => parts[position])
 }
 
@@ -203,9 +215,22 @@ pub spec fn is_contaminant(
   name: Text,
 ) -> Bool {
   0 <= position < min(parts.size, fates.size)
-    and fates[position].stream() == name
+    and stream_of(fates[position]) == name
     and rules.tables.streams.get(name) is some(stream)
     and not can_take(stream, load_in(name, parts, fates), parts[position].material)
+}
+
+// The package reaches this grade's threshold, and misses that of each better grade.
+pub spec fn is_earned(scale: [Grade], name: Text, recovered: Grams, total: Grams) -> Bool {
+  any rank, grade in scale {
+    grade.name == name
+      and reaches(grade, recovered, total)
+      and every better in scale[..rank] { not reaches(better, recovered, total) }
+  }
+}
+
+spec fn reaches(grade: Grade, recovered: Grams, total: Grams) -> Bool {
+  recovered.units * 100 * 100 >= total.units * grade.from_percent.units
 }
 
 // The grade is the better of the two by its place on the scale.
@@ -237,7 +262,7 @@ pub spec fn is_marked_down_fairly(
       found.grade == best or is_better(scale, best, found.grade)
     }
   } else {
-    recovery.is_earned(scale, found.grade, found.recovered_grams, total)
+    is_earned(scale, found.grade, found.recovered_grams, total)
   }
 }
 
@@ -246,9 +271,9 @@ pub spec fn is_marked_down_fairly(
 pub spec fn earns_its_grade(scale: [Grade], total: Grams, found: DistrictResult) -> Bool {
   opaque
   recovered = found.recovered_grams
-  recovery.is_earned(scale, found.held_down?.from else found.grade, recovered, total)
+  is_earned(scale, found.held_down?.from else found.grade, recovered, total)
     and any grade in scale {
-      grade.name == found.grade and recovery.reaches(grade, recovered, total)
+      grade.name == found.grade and reaches(grade, recovered, total)
     }
 }
 
@@ -268,7 +293,7 @@ pub spec fn explains_holding_down(rules: Rules, parts: [Part], found: DistrictRe
 pub spec fn contaminant_names(rules: Rules, parts: [Part], fates: [Fate]) -> [Text] {
   range_list(0, min(parts.size, fates.size))
     .filter(
-      position => fates[position].stream() is some(name)
+      position => stream_of(fates[position]) is some(name)
         and is_contaminant(rules, parts, fates, position, name)
     )
     .map(position => Text(parts[position].name))

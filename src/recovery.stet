@@ -15,18 +15,6 @@ pub type Fate =
   | not_collected(Text)  // The stream recovers its material, but the district doesn't collect it.
   | spoiled(Text)        // It would have been recovered, but the stream is contaminated.
 
-// The stream that a part ended in, whether or not it was recovered there.
-pub spec fn Fate.stream(self) -> Text? {
-  match self {
-    :recovered(name) | :wrong_stream(name) | :not_collected(name) | :spoiled(name) => name
-    :left_behind | :dissolved(_) | :rejected(_) => none
-  }
-}
-
-pub spec fn Fate.is_in_same_place(self, other: Fate) -> Bool {
-  self == other or (@stream() is not none and @stream() == other.stream())
-}
-
 // More of a material than a stream can take.
 pub data Contamination {
   stream: Text,
@@ -60,10 +48,6 @@ pub fn evaluate(rules: Rules, district: District, package: Package) -> Outcome {
         0
       })
 
-  claim every position, part in package.parts {
-    if result.fates[position] is :recovered(_) { promises.is_collected(district, part.material) }
-  }
-
   // A part is recovered exactly when nothing stands in its way.
   claim every position, part in package.parts {
     (result.fates[position] is :recovered(_))
@@ -74,7 +58,7 @@ pub fn evaluate(rules: Rules, district: District, package: Package) -> Outcome {
         and is_clean(stream, arrivals(name, package.parts, result.trace.journeys)))
   }
 
-  claim is_earned(rules.tables.grades, result.earned.name, result.recovered, package.grams)
+  claim promises.is_earned(rules.tables.grades, result.earned.name, result.recovered, package.grams)
   claim result.has_allowed_grade(rules)
   claim rules.tables.grades.has(result.grade)
   claim result.keeps_parts_together(rules, package)
@@ -148,14 +132,14 @@ pub spec fn Outcome.keeps_parts_together(self, rules: Rules, package: Package) -
   journeys.size == @fates.size == package.parts.size and every link in package.links {
     journey.travel_together(rules.tables.stages, package, link, journeys)
       and if journeys[link.from] == journeys[link.to] {
-        @fates[link.from].is_in_same_place(@fates[link.to])
+        promises.is_same_place(@fates[link.from], @fates[link.to])
       }
   }
 }
 
 pub spec fn Outcome.fates_match_journeys(self) -> Bool {
   @trace.journeys.size == @fates.size and every position, fate in @fates {
-    fate.stream()
+    promises.stream_of(fate)
       == if @trace.journeys[position].place is :sent(:stream(name)) { name } else { none }
   }
 }
@@ -259,7 +243,7 @@ fn fate_of(
         part.material,
         contaminations.any(found => found.stream == name),
       )
-    else => result.stream() is none
+    else => promises.stream_of(result) is none
   }
 
   match trip.place {
@@ -279,21 +263,8 @@ fn fate_of(
   }
 }
 
-// The package reaches this grade's threshold, and misses that of each better grade.
-pub spec fn is_earned(scale: [Grade], name: Text, recovered: Grams, total: Grams) -> Bool {
-  any rank, grade in scale {
-    grade.name == name
-      and reaches(grade, recovered, total)
-      and every better in scale[..rank] { not reaches(better, recovered, total) }
-  }
-}
-
-pub spec fn reaches(grade: Grade, recovered: Grams, total: Grams) -> Bool {
-  recovered.units * 100 * 100 >= total.units * grade.from_percent.units
-}
-
 pub fn grade_of(scale: [Grade], recovered: Grams, total: Grams) -> Grade {
-  claim is_earned(scale, result.name, recovered, total)
+  claim promises.is_earned(scale, result.name, recovered, total)
 
   scale.first_where(grade => compare_share(recovered, total, grade.from_percent) >= 0)
     else panic("the last grade starts from 0")

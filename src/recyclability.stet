@@ -260,7 +260,7 @@ fn district_result(
     rules, district, package.parts, outcome.fates, outcome.contaminations,
   )
   proved require outcome.has_allowed_grade(rules)
-    and recovery.is_earned(
+    and promises.is_earned(
       rules.tables.grades, outcome.earned.name, outcome.recovered, package.grams,
     )
   claim promises.fates_in(result) == outcome.fates

@@ -22,7 +22,7 @@ proof fn grade_is_fair(
 
   require outcome.fates_match_journeys(), outcome.has_allowed_grade(rules)
   require promises.is_judged(rules, district, package.parts, outcome.fates, outcome.contaminations)
-  require recovery.is_earned(scale, outcome.earned.name, outcome.recovered, package.grams)
+  require promises.is_earned(scale, outcome.earned.name, outcome.recovered, package.grams)
   require found.grade == outcome.grade.name, found.recovered_grams == outcome.recovered
   require promises.fates_in(found) == outcome.fates
   require tells_holding_down(package, outcome, found.held_down)
