@@ -1,15 +1,115 @@
-// The rules that `assess` is proved to keep. They're stated of just what it's given and what it
-// returns, so they don't rely on any of the steps between.
+// The rules that `assess` is proved to keep, and then the terms that those use. They're stated of
+// just what it's given and what it returns, so this file imports types, and none of the steps
+// between.
+//
+// Two more rules compare two assessments. They're `substitution_gives_its_grades` and
+// `plan_gives_its_grades`, which follow `assess` in recyclability.stet.
 import ./blame { Fault, Responsibility }
 import ./country { Country, GradeTally }
 import ./design { Attachment, Design, Part }
 import ./input { Grams }
-import ./planning { Plan }
+import ./planning { Aim, Plan }
 import ./recovery { Contamination, Fate }
 import ./recyclability { Assessment, DistrictResult, PartResult }
 import ./redesign { Change, MethodChange }
 import ./rules { District, Grade, Rules, Stage, Stream }
 import ./substitution { GradeChange, Substitution }
+
+// There's a result for each district, and it has each part, both in the order that they were given.
+pub spec fn leaves_nothing_out(rules: Rules, design: Design, assessment: Assessment) -> Bool {
+  assessment.districts.size == rules.tables.districts.size
+    and every index, found in assessment.districts {
+      found.district == rules.tables.districts[index].name and lists_every_part(design, found)
+    }
+}
+
+// SPEC.md: recovered and discarded weights add up exactly to the package's weight. The recovered
+// weight is that of the parts that are marked as recovered.
+pub spec fn weights_add_up(design: Design, assessment: Assessment) -> Bool {
+  parts = design.parts
+  assessment.grams == parts.sum(part => part.grams) and every found in assessment.districts {
+    found.recovered_grams + found.discarded_grams == assessment.grams
+      and found.parts.size == parts.size
+      and found.recovered_grams
+        == range_list(0, parts.size)
+          .sum(position => if found.parts[position].fate is :recovered(_) {
+            Grams(parts[position].grams)
+          } else {
+            0
+          })
+  }
+}
+
+// SPEC.md: parts travel together until a stage breaks their attachment.
+pub spec fn parts_travel_together(rules: Rules, design: Design, assessment: Assessment) -> Bool {
+  every found in assessment.districts { keeps_parts_together(rules, design, found) }
+}
+
+// SPEC.md: a material never counts as recovered in a district that doesn't collect it.
+pub spec fn recovers_only_what_is_collected(rules: Rules, assessment: Assessment) -> Bool {
+  assessment.districts.size == rules.tables.districts.size
+    and every index, found in assessment.districts {
+      every part in found.parts {
+        if part.fate is :recovered(_) { is_collected(rules.tables.districts[index], part.material) }
+      }
+    }
+}
+
+// Each stream is judged by its limits, and nothing is recovered from one that the package spoils.
+pub spec fn judges_each_stream(rules: Rules, design: Design, assessment: Assessment) -> Bool {
+  assessment.districts.size == rules.tables.districts.size
+    and every index, district in rules.tables.districts {
+      found = assessment.districts[index]
+      is_judged(rules, district, design.parts, fates_in(found), found.contaminations)
+        and recovers_nothing_spoiled(rules, design, found)
+    }
+}
+
+// Every loss names a part that's responsible, and only a contaminant is said to contaminate.
+pub spec fn blames_each_loss(rules: Rules, design: Design, assessment: Assessment) -> Bool {
+  every found in assessment.districts {
+    accounts_for_each_loss(design.parts, fates_in(found), found.responsible)
+      and blames_contaminants(rules, design.parts, fates_in(found), found.responsible)
+  }
+}
+
+// A grade is the one that the recovered weight earns, unless it's held down for spoiling a stream.
+pub spec fn grades_fairly(rules: Rules, design: Design, assessment: Assessment) -> Bool {
+  every found in assessment.districts {
+    earns_its_grade(rules.tables.grades, assessment.grams, found)
+      and is_marked_down_fairly(rules, design.parts, assessment.grams, found)
+      and explains_holding_down(rules, design.parts, found)
+  }
+}
+
+// There's a summary just when the districts have populations. It counts each of them and its people
+// once, and its averages add up exactly to the package's weight.
+pub spec fn sums_up_the_country(rules: Rules, assessment: Assessment) -> Bool {
+  (every district in rules.tables.districts {
+    (assessment.country is none) == (district.population is none)
+  })
+    and if assessment.country is some(summary) {
+      summary.recovered_grams + summary.discarded_grams == assessment.grams
+        and averages_weights(rules, assessment.districts, summary)
+        and tallies_grades(rules, assessment.districts, summary.grades)
+        and counts_everyone_once(rules, summary)
+    }
+}
+
+// Nothing changes a fixed part's material. Only a plan leaves a part out, and only an optional one.
+pub spec fn advises_only_what_is_permitted(design: Design, assessment: Assessment) -> Bool {
+  (every found in assessment.substitutions {
+    found.change is not :leave_out(_) and is_permitted(design.parts, found.change)
+  }) and if assessment.plan is some(plan) { respects_parts(design, plan) }
+}
+
+// There's a plan just when there's an aim, and it's for that aim.
+pub spec fn plans_for_the_aim(aim: Aim?, assessment: Assessment) -> Bool {
+  (assessment.plan is none) == (aim is none)
+    and if assessment.plan is some(plan) { aim?.grade == plan.aim }
+}
+
+// The rest of this file defines the terms.
 
 pub spec fn lists_every_part(design: Design, found: DistrictResult) -> Bool {
   found.parts.size == design.parts.size and every position, part in design.parts {

@@ -55,93 +55,23 @@ pub Assessment is Json
 // Grades a design in every district, in the order that the rules list them, and sums those up if
 // they have populations. With an aim, it also plans the changes that reach it.
 pub fn assess(rules: Rules, design: Design, aim: Aim? = none) -> Assessment fails Invalid {
-  claim if succeeds {
-    result.grams == design.parts.sum(part => part.grams)
-      and result.districts.size == rules.tables.districts.size
-      and every index, district in rules.tables.districts {
-        is_sound(district, design.parts, result.grams, result.districts[index])
-      }
-  }
+  // SPEC.md's three rules.
+  claim if succeeds { promises.weights_add_up(design, result) }
+  claim if succeeds { promises.parts_travel_together(rules, design, result) }
+  claim if succeeds { promises.recovers_only_what_is_collected(rules, result) }
 
-  claim if succeeds {
-    every found in result.districts {
-      promises.lists_every_part(design, found)
-        and promises.keeps_parts_together(rules, design, found)
-    }
-  }
+  // The other rules that one assessment has to keep.
+  claim if succeeds { promises.leaves_nothing_out(rules, design, result) }
+  claim if succeeds { promises.judges_each_stream(rules, design, result) }
+  claim if succeeds { promises.blames_each_loss(rules, design, result) }
+  claim if succeeds { promises.grades_fairly(rules, design, result) }
+  claim if succeeds { promises.sums_up_the_country(rules, result) }
+  claim if succeeds { promises.advises_only_what_is_permitted(design, result) }
+  claim if succeeds { promises.plans_for_the_aim(aim, result) }
 
-  claim if succeeds {
-    every index, district in rules.tables.districts {
-      found = result.districts[index]
-      promises.is_judged(
-        rules,
-        district,
-        design.parts,
-        promises.fates_in(found),
-        found.contaminations,
-      ) and promises.recovers_nothing_spoiled(rules, design, found)
-    }
-  }
-
-  claim if succeeds {
-    every found in result.districts {
-      promises.accounts_for_each_loss(design.parts, promises.fates_in(found), found.responsible)
-        and promises.blames_contaminants(
-          rules,
-          design.parts,
-          promises.fates_in(found),
-          found.responsible,
-        )
-    }
-  }
-
-  claim if succeeds {
-    every found in result.districts {
-      promises.earns_its_grade(rules.tables.grades, result.grams, found)
-        and promises.is_marked_down_fairly(rules, design.parts, result.grams, found)
-        and promises.explains_holding_down(rules, design.parts, found)
-    }
-  }
-
-  claim if succeeds {
-    every found in result.substitutions {
-      found.change is not :leave_out(_) and promises.is_permitted(design.parts, found.change)
-    }
-  }
-
-  claim if succeeds {
-    every district in rules.tables.districts {
-      (result.country is none) == (district.population is none)
-    }
-  }
-
-  claim if succeeds and result.country is some(summary) {
-    summary.recovered_grams + summary.discarded_grams == result.grams
-      and promises.averages_weights(rules, result.districts, summary)
-      and promises.tallies_grades(rules, result.districts, summary.grades)
-      and promises.counts_everyone_once(rules, summary)
-  }
-
-  claim if succeeds { (result.plan is none) == (aim is none) }
-  claim if succeeds and result.plan is some(plan) { promises.respects_parts(design, plan) }
-
-  // What this means for a member is in `substitution_gives_its_grades`.
-  claim if succeeds {
-    any package: Package { package.is_of(design) and is_graded(rules, package, result) }
-  }
-
-  claim if succeeds {
-    every found in result.substitutions {
-      substitution.was_tried(rules, design, result.districts.map(district => district.grade), found)
-    }
-  }
-
-  // And what these mean is in `plan_gives_its_grades`.
+  // The two lemmas below rest on these, and say what they mean for a member.
   claim if aim is none { succeeds == (Package.new(rules, design) succeeds) }
-  claim if succeeds and result.plan is some(plan) {
-    aim?.grade == plan.aim
-      and planning.was_graded(rules, result.districts.map(found => found.grade), plan)
-  }
+  claim if succeeds { comes_from_grading(rules, design, result) }
 
   package = Package.new(rules, design)
   districts = rules.tables.districts
@@ -220,6 +150,19 @@ pub proof fn plan_gives_its_grades(rules: Rules, design: Design, aim: Aim) {
   }
 }
 
+// The grades come from grading the design, and those of each substitution and of the plan from
+// grading it with their changes.
+spec fn comes_from_grading(rules: Rules, design: Design, assessment: Assessment) -> Bool {
+  grades = assessment.districts.map(found => found.grade)
+  (any package: Package {
+    package.is_of(design) and is_graded(rules, package, assessment)
+  })
+    and (every found in assessment.substitutions {
+      substitution.was_tried(rules, design, grades, found)
+    })
+    and if assessment.plan is some(plan) { planning.was_graded(rules, grades, plan) }
+}
+
 // The grades are those of this package.
 spec fn is_graded(rules: Rules, package: Package, assessment: Assessment) -> Bool {
   opaque
@@ -229,23 +172,6 @@ spec fn is_graded(rules: Rules, package: Package, assessment: Assessment) -> Boo
         and assessment.districts[index].grade == recovery.grade_in(rules, district, package)
         and assessment.districts[index].recovered_grams
           == recovery.recovered_in(rules, district, package)
-    }
-}
-
-spec fn is_sound(district: District, parts: [Part], total: Grams, found: DistrictResult) -> Bool {
-  found.district == district.name
-    and found.parts.size == parts.size
-    and found.recovered_grams + found.discarded_grams == total
-    and found.recovered_grams
-      == range_list(0, parts.size).sum(position => if found.parts[position].fate is :recovered(_) {
-        Grams(parts[position].grams)
-      } else {
-        0
-      })
-    and every position, part in parts {
-      if found.parts[position].fate is :recovered(_) {
-        promises.is_collected(district, part.material)
-      }
     }
 }
 
