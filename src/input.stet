@@ -15,6 +15,12 @@ pub type Density = GramsPerMilliliter where it > 0, "must be more than 0"
 pub type Length = Millimeters where it > 0, "must be more than 0"
 pub type Name = Text where not it.is_blank(), "can't be blank"
 
+// Positive if `part` is more than that share of `whole`, and negative if it's less. Nothing is
+// rounded.
+pub fn compare_share(part: Grams, whole: Grams, share: Share) -> i128 {
+  i128(part.units) * 10_000 - i128(whole.units) * i128(share.units)
+}
+
 // A mistake in the input. `place` is where it is, such as `stage "hot wash"`.
 pub data Invalid { place: Text, problem: Text }
 

@@ -3,11 +3,12 @@ part proofs/search
 
 import parallel
 import ./design { Design, Package }
+import ./grading { Grade }
 import ./input { Grams, Invalid }
 import ./promises
 import ./recovery { Outcome }
 import ./redesign { Change }
-import ./rules { Grade, Rules }
+import ./rules { Rules }
 import ./substitution { GradeChange }
 import ./survey
 
@@ -34,7 +35,7 @@ pub fn Aim.check(self, rules: Rules) -> Grade fails Invalid {
     fail Invalid { place: "max changes", problem: "must be from 1 to {most_changes}" }
   }
 
-  rules.grade(@grade) else fail input.unknown("aim", "grade", @grade)
+  grading.find(rules.tables.grades, @grade) else fail input.unknown("aim", "grade", @grade)
 }
 
 // `package` is the design's own, and `outcomes` has its outcome in each district.
@@ -186,8 +187,8 @@ fn Search.plan_of(self, changes: [Change]) -> Plan fails Invalid {
     invariant short == promises.short_of(scale, @aim.name, districts)
 
     after = recovery.evaluate(@rules, district, changed)
-    proof substitution.better_starts_higher(@rules, @before[index], after.grade)
-    proof substitution.better_starts_higher(@rules, @aim, after.grade)
+    proof grading.better_starts_higher(@rules, @before[index], after.grade)
+    proof grading.better_starts_higher(@rules, @aim, after.grade)
     if not after.grade.is_at_least(@before[index]) { panic("an allowed plan lowers no grade") }
     if not after.grade.is_at_least(@aim) { short.push(district.name) }
     moved = GradeChange {

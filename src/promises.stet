@@ -7,12 +7,13 @@
 import ./blame { Fault, Responsibility }
 import ./country { Country, GradeTally }
 import ./design { Attachment, Design, Part }
+import ./grading { Grade }
 import ./input { Grams }
 import ./planning { Aim, Plan }
 import ./recovery { Contamination, Fate }
 import ./recyclability { Assessment, DistrictResult, PartResult }
 import ./redesign { Change, MethodChange }
-import ./rules { District, Grade, Rules, Stage, Stream }
+import ./rules { District, Rules, Stage, Stream }
 import ./substitution { GradeChange, Substitution }
 
 // There's a result for each district, and it has each part, both in the order that they were given.

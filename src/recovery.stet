@@ -1,9 +1,10 @@
 // Judges each stream that a package's parts reach, and grades the package by what's recovered.
 import ./design { Package, Part }
+import ./grading { Award, Grade }
 import ./input { Grams, Share }
 import ./journey { Journey, Trace }
 import ./promises { can_take, is_clean, is_excess, is_judged, is_listed, load_in, verdict }
-import ./rules { District, Grade, Rules, Stream }
+import ./rules { District, Rules, Stream }
 
 // What became of a part. The text is the name of the stream or the stage where it ended.
 pub type Fate =
@@ -89,8 +90,8 @@ pub fn evaluate(rules: Rules, district: District, package: Package) -> Outcome {
     if fates[position] is :recovered(_) { recovered += part.grams } else { discarded += part.grams }
   }
 
-  earned = grade_of(rules.tables.grades, recovered, package.grams)
-  grade = if contaminations.is_empty() { earned } else { grade_if_spoiling(rules, earned) }
+  spoils_a_stream = not contaminations.is_empty()
+  Award { earned, grade } = grading.award(rules, recovered, package.grams, spoils_a_stream)
   Outcome { trace, contaminations, fates, recovered, discarded, earned, grade }
 }
 
@@ -113,18 +114,8 @@ pub spec fn recovered_in(rules: Rules, district: District, package: Package) -> 
   }
 }
 
-// With any contamination, the grade is the worse of the earned one and the rules' best for that.
 pub spec fn Outcome.has_allowed_grade(self, rules: Rules) -> Bool {
-  opaque
-  rules.tables.grades.has(@earned)
-    and if not @contaminations.is_empty() and rules.tables.best_grade_if_spoiling is some(name) {
-      any best in rules.tables.grades {
-        best.name == name
-          and @grade == if best.from_percent < @earned.from_percent { best } else { @earned }
-      }
-    } else {
-      @grade == @earned
-    }
+  grading.is_allowed(rules, @earned, @grade, not @contaminations.is_empty())
 }
 
 pub spec fn Outcome.keeps_parts_together(self, rules: Rules, package: Package) -> Bool {
@@ -223,7 +214,7 @@ fn excess(name: Str, stream: Stream, load: [Part], material: Text) -> Contaminat
   grams = load.sum(part => if part.material == material { Grams(part.grams) } else { 0 })
   stream_grams = load.sum(part => part.grams)
   limit_percent = stream.tolerates.get(material) else 0
-  if compare_share(grams, stream_grams, limit_percent) <= 0 { return none }
+  if input.compare_share(grams, stream_grams, limit_percent) <= 0 { return none }
   Contamination { stream: name, material, grams, stream_grams, limit_percent }
 }
 
@@ -261,25 +252,4 @@ fn fate_of(
       :recovered(stream)
     }
   }
-}
-
-pub fn grade_of(scale: [Grade], recovered: Grams, total: Grams) -> Grade {
-  claim promises.is_earned(scale, result.name, recovered, total)
-
-  scale.first_where(grade => compare_share(recovered, total, grade.from_percent) >= 0)
-    else panic("the last grade starts from 0")
-}
-
-// The worse of the grade that was earned, and the best that's allowed for spoiling a stream.
-pub fn grade_if_spoiling(rules: Rules, earned: Grade) -> Grade {
-  name = rules.tables.best_grade_if_spoiling else return earned
-  best = rules.tables.grades.first_where(grade => grade.name == name)
-    else panic("the rules name a grade on their scale")
-  if best.from_percent < earned.from_percent { best } else { earned }
-}
-
-// Positive if `part` is more than that share of `whole`, and negative if it's less. Nothing is
-// rounded.
-fn compare_share(part: Grams, whole: Grams, share: Share) -> i128 {
-  i128(part.units) * 10_000 - i128(whole.units) * i128(share.units)
 }

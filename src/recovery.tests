@@ -67,12 +67,6 @@ test "parts of one material share its limit" {
   expect outcome("Valdivia", bonded([tray, film, part("tab", "HDPE", 2)])).recovered == 96
 }
 
-test "a grade isn't reached by rounding" {
-  scale = samples.example_rules().tables.grades
-  expect grade_of(scale, 950, 1000).name == "A"
-  expect grade_of(scale, 949.999, 1000).name == "B"
-}
-
 test "a jar gets an A at just 95%, where its lid isn't collected, but not with a milligram more" {
   results = ["Ñuñoa", "Valdivia", "Putre"].map(district => outcome(district, samples.jar()))
   expect results.map(jar => (Text(jar.grade.name), jar.recovered))

@@ -5,6 +5,7 @@ import json { Json }
 import ./blame { Responsibility }
 import ./country { Country }
 import ./design { Design, Package, Part }
+import ./grading
 import ./input { Grams, Invalid }
 import ./journey { Journey }
 import ./planning { Aim, Plan }

@@ -3,12 +3,13 @@ import printf
 import unicode
 import ./blame { Responsibility }
 import ./country { Country }
+import ./grading { Grade }
 import ./input { Grams, Percent }
 import ./planning { Plan }
 import ./recovery { Contamination, Fate }
 import ./recyclability { Assessment, DistrictResult }
 import ./redesign { Change }
-import ./rules { Grade, Rules }
+import ./rules { Rules }
 import ./substitution { GradeChange }
 
 // `rules` are those that the assessment was made by.
@@ -140,7 +141,7 @@ fn plan_lines(rules: Rules, plan: Plan) -> List<Text> {
 }
 
 fn grade_named(rules: Rules, name: Str) -> Grade {
-  rules.grade(name) else panic("the plan was made by these rules")
+  grading.find(rules.tables.grades, name) else panic("the plan was made by these rules")
 }
 
 fn change_text(change: Change) -> Text {

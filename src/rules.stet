@@ -1,5 +1,6 @@
 // The tables that the association supplies, and the check that they fit together.
 import json { Json }
+import ./grading { Grade }
 import ./input { Density, Invalid, Length, Name, Share, named }
 import ./promises
 
@@ -58,7 +59,6 @@ pub data District {
 }
 
 pub data Service { name: Name, collects: List<Text>, to: Destination }
-pub data Grade { name: Name, from_percent: Share }
 
 pub Tables is Json
 pub District is Json { null_is_none = false }
@@ -85,24 +85,16 @@ fn Service.takes_for_recovery(self, material: Str) -> Bool {
   @to is not :discard and @collects.has(material)
 }
 
-pub fn Grade.is_at_least(self, other: Grade) -> Bool { @from_percent >= other.from_percent }
-
 // Tables that have been checked, so every name in them refers to something.
 pub type Rules { pub readonly tables: Tables }
   // A result gives a stage, a district or a grade by its name, which mustn't be ambiguous.
   claim input.are_distinct(@tables.stages.map(stage => Text(stage.name)))
   claim input.are_distinct(@tables.districts.map(district => Text(district.name)))
   claim input.are_distinct(@tables.grades.map(grade => Text(grade.name)))
-  claim is_best_first(@tables.grades)
+  claim grading.is_best_first(@tables.grades)
   claim not @tables.districts.is_empty()
   claim (every district in @tables.districts { district.population is none })
     or every district in @tables.districts { district.population is some(people) and people > 0 }
-
-spec fn is_best_first(scale: [Grade]) -> Bool {
-  every worse in 0..scale.size {
-    every better in 0..worse { scale[better].from_percent > scale[worse].from_percent }
-  }
-}
 
 pub fn Rules.read(source: [u8]) -> Rules fails Invalid { Rules.new(input.decode<Tables>(source)) }
 
@@ -112,12 +104,8 @@ pub fn Rules.new(take tables: Tables) -> Rules fails Invalid {
   tables.check_streams()
   tables.check_districts()
   tables.check_populations()
-  tables.check_grades()
+  grading.check_scale(tables.grades, tables.best_grade_if_spoiling)
   Rules { tables }
-}
-
-pub fn Rules.grade(self, name: Str) -> Grade? {
-  @tables.grades.first_where(grade => grade.name == name)
 }
 
 fn Tables.check_substitutes(self) {
@@ -177,26 +165,6 @@ fn Tables.check_populations(self) {
     if not (1 <= population <= max_population) {
       fail Invalid { place, problem: "must have a population from 1 to {max_population}" }
     }
-  }
-}
-
-fn Tables.check_grades(self) {
-  input.check_distinct("grade", @grades.map(grade => Text(grade.name)))
-  if not (@grades.last() is some(worst) and worst.from_percent == 0) {
-    fail Invalid { place: "grades", problem: "must end with one that starts from 0 percent" }
-  }
-
-  for index in 1..@grades.size {
-    if @grades[index].from_percent >= @grades[index - 1].from_percent {
-      fail Invalid {
-        place: named("grade", @grades[index].name),
-        problem: "must start lower than the grade before it",
-      }
-    }
-  }
-
-  if @best_grade_if_spoiling is some(name) and not @grades.any(grade => grade.name == name) {
-    fail input.unknown("best_grade_if_spoiling", "grade", name)
   }
 }
 

@@ -1,10 +1,11 @@
 // Tries each substitution that the association offers, and keeps those that raise a grade.
 import ./design { Design, Package }
+import ./grading
 import ./input { Grams }
 import ./promises
 import ./recovery { Outcome }
 import ./redesign { Change }
-import ./rules { Grade, Rules }
+import ./rules { Rules }
 
 pub data Substitution {
   change: Change,
@@ -97,8 +98,8 @@ fn compare(rules: Rules, change: Change, changed: Package, outcomes: [Outcome]) 
 
     before = outcomes[index].grade
     after = recovery.evaluate(rules, district, changed)
-    proof better_starts_higher(rules, before, after.grade)
-    proof better_starts_higher(rules, after.grade, before)
+    proof grading.better_starts_higher(rules, before, after.grade)
+    proof grading.better_starts_higher(rules, after.grade, before)
     moved = GradeChange {
       district: district.name,
       from: before.name,
@@ -108,18 +109,12 @@ fn compare(rules: Rules, change: Change, changed: Package, outcomes: [Outcome]) 
 
     prove moved == moves[index]
     prove moves[..index + 1] == moves[..index] + [moved]
-    if after.grade.from_percent > before.from_percent {
+    if after.grade.is_better_than(before) {
       substitution.raises.push(moved)
-    } else if after.grade.from_percent < before.from_percent {
+    } else if before.is_better_than(after.grade) {
       substitution.lowers.push(moved)
     }
   }
 
   substitution
-}
-
-pub proof fn better_starts_higher(rules: Rules, grade: Grade, other: Grade) {
-  require rules.tables.grades.has(grade), rules.tables.grades.has(other)
-  claim promises.is_better(rules.tables.grades, grade.name, other.name)
-    == (grade.from_percent > other.from_percent)
 }

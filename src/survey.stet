@@ -3,11 +3,12 @@
 // Districts that send each piece to the same place get the same journeys and contaminations, so
 // those are worked out once. What's left to differ is which materials each district collects.
 import ./design { Package }
+import ./grading { Grade }
 import ./input { Grams }
 import ./journey
 import ./positions { positions_where }
 import ./recovery { Outcome }
-import ./rules { Destination, Grade, Rules }
+import ./rules { Destination, Rules }
 
 pub data Mark { grade: Grade, recovered: Grams }
 
@@ -27,9 +28,8 @@ pub fn marks(rules: Rules, package: Package) -> List<Mark> {
       if district.collects(part.material) { Grams(part.grams) } else { 0 }
     })
 
-    earned = recovery.grade_of(rules.tables.grades, recovered, package.grams)
-    grade = if shared.spoils_a_stream { recovery.grade_if_spoiling(rules, earned) } else { earned }
-    Mark { grade, recovered }
+    award = grading.award(rules, recovered, package.grams, shared.spoils_a_stream)
+    Mark { grade: award.grade, recovered }
   })
 }
 

@@ -1,9 +1,10 @@
 // Makes up small rules and designs from a seed. They use few values, so that ties are common.
 import random { Rng }
 import ./design { Area, Attachment, Design, Part, Weight }
+import ./grading { Grade }
 import ./input { Density, Length, Name, Share }
 import ./model
-import ./rules { Destination, District, Grade, Route, Rules, Service, Stage, Stream, Tables, Test }
+import ./rules { Destination, District, Route, Rules, Service, Stage, Stream, Tables, Test }
 
 const materials: List<Text> = ["PET", "PP", "PVC", "gum"]
 const methods: List<Text> = ["screw", "bond", "clip"]

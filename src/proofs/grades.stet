@@ -33,7 +33,7 @@ proof fn grade_is_fair(
 
   spoiling_is_listed(rules, district, package.parts, outcome.fates, outcome.contaminations)
   contaminants_are_named(rules, district, package, outcome)
-  substitution.better_starts_higher(rules, outcome.earned, outcome.grade)
+  grading.better_starts_higher(rules, outcome.earned, outcome.grade)
 }
 
 proof fn spoiling_is_listed(
