@@ -113,13 +113,10 @@ test "where both averages end in a half, only the recovered one goes up, so they
   expect tray_averages(20.003, "100") == (10.002, 10.001)
 }
 
-// Tries some worlds, each with its rules as they are and with populations.
-fn for_worlds(seed: u16, check: fn(Rules, Rules, Design)) {
-  for number in 0..10 {
-    world = u32(Int(seed) * 10 + number)
-    (rules, design) = worlds.world(world, district_count: 1 + number % 5)
-    check(rules, worlds.populated(rules, world), design)
-  }
+// A world of up to five districts, with its rules as they are and with populations.
+fn populated_world(seed: u32) -> (Rules, Rules, Design) {
+  (rules, design) = worlds.world_of(seed, district_count: 1 + Int(seed) % 5)
+  (rules, worlds.populated(rules, seed), design)
 }
 
 // A plain model, which averages each weight on its own and goes through the districts for each
@@ -154,22 +151,22 @@ fn expected(tables: Tables, assessment: Assessment) -> Country {
 }
 
 test "the summary matches the model's" (seed: u16) {
-  for_worlds(seed, (_, populated, design) => {
+  for (_, populated, design) in worlds.batch(seed, populated_world, count: 10) {
     assessment = recyclability.assess(populated, design)
     expect assessment.country == expected(populated.tables, assessment)
-  })
+  }
 }
 
 test "populations change no result, substitution or plan, and an aim changes no summary" (
   seed: u16,
 ) {
   set_time_limit(120s)
-  for_worlds(seed, (rules, populated, design) => {
+  for (rules, populated, design) in worlds.batch(seed, populated_world, count: 10) {
     scale = rules.tables.grades
     aim = Aim { grade: scale[Int(seed) % scale.size].name, max_changes: 2 }
     expect recyclability.assess(populated, design, aim) == Assessment {
       ..recyclability.assess(rules, design, aim),
       country: recyclability.assess(populated, design).country,
     }
-  })
+  }
 }

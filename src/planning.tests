@@ -156,34 +156,29 @@ test "a grade that isn't on the scale is refused, and so is a limit that isn't f
   }
 }
 
-// A world with several districts, and an aim that's above its worst grade if there's one to aim at.
-fn world_with_aim(seed: Int) -> (Rules, Design, Aim) {
-  (rules, design) = worlds.world(u32(seed), district_count: 5)
+// A world with several districts, an aim that's above its worst grade if there's one to aim at, and
+// the plan for that. Of four seeds in a row, one gets each limit.
+fn planned_world(seed: u32) -> (Rules, Design, Aim, Plan) {
+  (rules, design) = worlds.world_of(seed, district_count: 5)
   scale = rules.tables.grades
-  grade = scale[seed / 4 % max(scale.size - 1, 1)].name
-  (rules, design, Aim { grade, max_changes: 1 + seed % 4 })
-}
-
-fn for_plans(seed: u16, check: fn(Rules, Design, Aim, Plan)) {
-  // Each limit gets one world.
-  for number in 0..4 {
-    (rules, design, aim) = world_with_aim(Int(seed) * 4 + number)
-    check(rules, design, aim, recyclability.assess(rules, design, aim).plan else panic("no plan"))
-  }
+  grade = scale[Int(seed) / 4 % max(scale.size - 1, 1)].name
+  aim = Aim { grade, max_changes: 1 + Int(seed) % 4 }
+  plan = recyclability.assess(rules, design, aim).plan else panic("there's an aim")
+  (rules, design, aim, plan)
 }
 
 test "the plan is the best of all those that the model allows" (seed: u16) {
   set_time_limit(120s)
-  for_plans(seed, (rules, design, aim, plan) => {
+  for (rules, design, aim, plan) in worlds.batch(seed, planned_world, count: 4) {
     expect plan == plan_model.expected(rules.tables, design, aim)
-  })
+  }
 }
 
 test "a member who saves a plan's design gets the grades that it promised, and none lower" (
   seed: u16,
 ) {
   set_time_limit(120s)
-  for_plans(seed, (rules, design, _, plan) => {
+  for (rules, design, _, plan) in worlds.batch(seed, planned_world, count: 4) {
     before = recyclability.assess(rules, design)
     after = recyclability.assess(rules, Design.read(json.encode(plan.design)))
     expect after.grams == plan.grams
@@ -198,15 +193,14 @@ test "a member who saves a plan's design gets the grades that it promised, and n
         recovered_grams: result.recovered_grams,
       }
     }
-  })
+  }
 }
 
 test "the generated worlds have plans of every length, with every kind of change" {
   set_time_limit(120s)
   var sizes = Set<Int>(), kinds = Set<Text>()
   for seed in 0..2000 {
-    (rules, design, aim) = world_with_aim(seed)
-    plan = recyclability.assess(rules, design, aim).plan else panic("there's an aim")
+    (_, _, _, plan) = planned_world(u32(seed))
     sizes.add(plan.changes.size)
     kinds.extend(plan.changes.map(change => Text("{change}".cut('(').0)))
     if sizes.size == 5 and kinds.size == 3 { break }

@@ -5,25 +5,8 @@ import ./samples
 import ./substitution { GradeChange }
 import ./worlds
 
-// Each test tries this many worlds for every seed that it's given.
-const worlds_per_seed = 20
-
-fn for_worlds(seed: u16, check: fn(Rules, Design)) {
-  for number in 0..worlds_per_seed {
-    (rules, design) = worlds.world(u32(Int(seed) * worlds_per_seed + number))
-    check(rules, design)
-  }
-}
-
-fn for_branching_worlds(seed: u16, check: fn(Rules, Design)) {
-  for number in 0..worlds_per_seed {
-    (rules, design) = worlds.branching_world(u32(Int(seed) * worlds_per_seed + number))
-    check(rules, design)
-  }
-}
-
 test "every service, route, fate, contamination, weight and grade matches the model's" (seed: u16) {
-  for_worlds(seed, (rules, design) => {
+  for (rules, design) in worlds.batch(seed, worlds.world) {
     assessment = assess(rules, design)
     expect assessment.districts.size == rules.tables.districts.size
     for index, result in assessment.districts {
@@ -39,13 +22,13 @@ test "every service, route, fate, contamination, weight and grade matches the mo
 
       expect result.recovered_grams + result.discarded_grams == design.parts.sum(part => part.grams)
     }
-  })
+  }
 }
 
 test "the substitutions are all those that raise a grade in the model, with the grades that they give" (
   seed: u16,
 ) {
-  for_worlds(seed, (rules, design) => {
+  for (rules, design) in worlds.batch(seed, worlds.world) {
     helpful = redesigns(rules, design)
       .map(((change, changed)) => regraded(rules, change, design, changed))
       .filter(tried => not tried.raises.is_empty())
@@ -56,19 +39,19 @@ test "the substitutions are all those that raise a grade in the model, with the 
         -tried.raises.sum(moved => moved.recovered_grams),
       )
     )
-  })
+  }
 }
 
 // The proof of this leaves out that the new design is accepted.
 test "a member who makes a suggested substitution gets the grades that it promised" (seed: u16) {
-  for_worlds(seed, (rules, design) => {
+  for (rules, design) in worlds.batch(seed, worlds.world) {
     suggestions = assess(rules, design).substitutions
     for (change, changed) in redesigns(rules, design) {
       suggested = suggestions.first_where(found => found.change == change) else continue
       grades = Map.of(assess(rules, changed).districts, result => (result.district, result.grade))
       for moved in suggested.raises + suggested.lowers { expect grades[moved.district] == moved.to }
     }
-  })
+  }
 }
 
 // Every design that a member could get by making one of the changes on offer.
@@ -134,7 +117,7 @@ fn rank(rules: Rules, name: Str) -> Size {
 }
 
 test "every loss has a part responsible for it, and nothing else does" (seed: u16) {
-  for_worlds(seed, (rules, design) => {
+  for (rules, design) in worlds.batch(seed, worlds.world) {
     for result in assess(rules, design).districts {
       for part in result.parts {
         expect result.responsible.any(found => found.lost_parts.has(part.name))
@@ -146,7 +129,7 @@ test "every loss has a part responsible for it, and nothing else does" (seed: u1
           == design.parts.filter(part => found.lost_parts.has(part.name)).sum(part => part.grams)
       }
     }
-  })
+  }
 }
 
 fn blames_in(result: DistrictResult) -> List<model.Blame> {
@@ -168,18 +151,16 @@ fn check_blames(rules: Rules, design: Design) {
 }
 
 test "each loss is blamed on the same parts as in the model" (seed: u16) {
-  for_worlds(seed, (rules, design) => check_blames(rules, design))
+  for (rules, design) in worlds.batch(seed, worlds.world) { check_blames(rules, design) }
 }
 
 test "a layered package's losses are blamed on the same parts as in the model" (seed: u16) {
   rules = samples.example_rules()
-  for number in 0..worlds_per_seed {
-    check_blames(rules, worlds.layered_design(u32(Int(seed) * worlds_per_seed + number)))
-  }
+  for design in worlds.batch(seed, worlds.layered_design) { check_blames(rules, design) }
 }
 
 test "losses at stages with many routes are blamed on the same parts as in the model" (seed: u16) {
-  for_branching_worlds(seed, (rules, design) => check_blames(rules, design))
+  for (rules, design) in worlds.batch(seed, worlds.branching_world) { check_blames(rules, design) }
 }
 
 fn check_a_stage_per_route(rules: Rules, design: Design) {
@@ -197,8 +178,10 @@ fn check_a_stage_per_route(rules: Rules, design: Design) {
 test "giving each route a stage of its own changes nothing in the blame but the stages' names" (
   seed: u16,
 ) {
-  for_worlds(seed, (rules, design) => check_a_stage_per_route(rules, design))
-  for_branching_worlds(seed, (rules, design) => check_a_stage_per_route(rules, design))
+  for (rules, design) in worlds.batch(seed, worlds.world) { check_a_stage_per_route(rules, design) }
+  for (rules, design) in worlds.batch(seed, worlds.branching_world) {
+    check_a_stage_per_route(rules, design)
+  }
 }
 
 // Whether a package of just these parts of one material, all in one piece, is recovered.
@@ -212,8 +195,7 @@ fn is_recovered_apart(rules: Rules, given: [Part]) -> Bool {
 test "a part is only the misfit if it, or the body that carries it, would be lost without the rest" (
   seed: u16,
 ) {
-  for number in 0..worlds_per_seed {
-    (rules, design) = worlds.one_test_world(u32(Int(seed) * worlds_per_seed + number))
+  for (rules, design) in worlds.batch(seed, worlds.one_test_world) {
     result = assess(rules, design).districts[0]
     if result.discarded_grams == 0 { continue }
 
@@ -237,7 +219,7 @@ test "a part is only the misfit if it, or the body that carries it, would be los
 }
 
 test "the order of the parts and attachments changes no fate and no blame" (seed: u16) {
-  for_worlds(seed, (rules, design) => {
+  for (rules, design) in worlds.batch(seed, worlds.world) {
     attachments = design.attachments.reversed()
       .map(joint => Attachment { ..joint, part: joint.to, to: joint.part })
     mirrored = assess(rules, Design { ..design, parts: design.parts.reversed(), attachments })
@@ -252,11 +234,11 @@ test "the order of the parts and attachments changes no fate and no blame" (seed
         })
       }
     }
-  })
+  }
 }
 
 test "listing attachments again, either way round, changes nothing" (seed: u16, is_turned: Bool) {
-  for_worlds(seed, (rules, design) => {
+  for (rules, design) in worlds.batch(seed, worlds.world) {
     again = design.attachments.map(joint => if is_turned {
       Attachment { ..joint, part: joint.to, to: joint.part }
     } else {
@@ -265,7 +247,7 @@ test "listing attachments again, either way round, changes nothing" (seed: u16, 
 
     expect assess(rules, Design { ..design, attachments: design.attachments + again })
       == assess(rules, design)
-  })
+  }
 }
 
 // All of an assessment, but for how each lost part came to be lost.
@@ -279,21 +261,21 @@ fn apart_from_ways_lost(take assessment: Assessment) -> Assessment {
 
 test "services that only discard change no grade, weight, blame, substitution or plan" (seed: u16) {
   set_time_limit(120s)
-  for_worlds(seed, (rules, design) => {
+  for (rules, design) in worlds.batch(seed, worlds.world) {
     aim = Aim { grade: rules.tables.grades[0].name, max_changes: 1 + Int(seed) % 2 }
     expect apart_from_ways_lost(assess(worlds.with_trucks(rules, u32(seed)), design, aim))
       == apart_from_ways_lost(assess(worlds.without_trucks(rules), design, aim))
-  })
+  }
 }
 
 test "a piece takes the model's service, however many only discard" (seed: u16) {
-  for_worlds(seed, (given, design) => {
+  for (given, design) in worlds.batch(seed, worlds.world) {
     rules = worlds.with_trucks(given, u32(seed))
     for index, result in assess(rules, design).districts {
       expect result.parts
         == model.expected(rules.tables, rules.tables.districts[index], design).parts
     }
-  })
+  }
 }
 
 test "the generated worlds reach every fate and every fault" {

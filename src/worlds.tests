@@ -19,7 +19,14 @@ const grade_names: List<Name> = ["A+", "A", "B", "2", "10"]
 const thresholds: List<Share> = [100, 90, 50, 0.01, 0]
 const populations: List<Int> = [1, 1, 1, 2, 3, 2500, 100_000_000]
 
-pub fn world(seed: u32, district_count: Size = 2) -> (Rules, Design) {
+// The worlds that a test tries for one of its seeds. No two seeds share a world.
+pub fn batch<T: Owned, E>(seed: u16, make: fn(u32) -> T fails E, count: Size = 20) -> List<T> {
+  List.filled_by(count, number => make(u32(Int(seed) * count + number)))
+}
+
+pub fn world(seed: u32) -> (Rules, Design) { world_of(seed, district_count: 2) }
+
+pub fn world_of(seed: u32, district_count: Size) -> (Rules, Design) {
   var rng = random.new(u64(seed))
   rules = Rules.new(some_tables(edit rng, district_count)) catch e { panic("{e}") }
   (rules, some_design(edit rng))
