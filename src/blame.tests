@@ -1,9 +1,9 @@
-import ./design { Area, Attachment, Design, Weight }
+import ./design { Area, Design, Weight }
 import ./model
 import ./recovery
 import ./recyclability
 import ./rules { Route }
-import ./samples { attach, loose, part }
+import ./samples { attach, bare_bottle, loose, part, wrap }
 
 // Returns the names and faults of the parts that are responsible for the loss of one.
 fn blamed(district_name: Str, design: Design, lost: Str) -> List<(Text, Fault)> {
@@ -15,12 +15,6 @@ fn blamed(district_name: Str, design: Design, lost: Str) -> List<(Text, Fault)> 
     .map(culprit => (Text(design.parts[culprit.part].name), culprit.fault))
 }
 
-fn with_bonded(take design: Design, part: Part, to: Str) -> Design {
-  design.parts.push(part)
-  design.attachments.push(Attachment { part: part.name, to, method: "bond" })
-  design
-}
-
 test "a label that spoils a stream is named, with the glue that holds it on" {
   expect blamed("Ñuñoa", samples.bottle(), "bottle")
     == [("label", :contaminates("PET flake")), ("glue", :holds_contaminant("PET flake"))]
@@ -28,8 +22,7 @@ test "a label that spoils a stream is named, with the glue that holds it on" {
 }
 
 test "a part that only hangs on a contaminant, or on the bottle, isn't holding it" {
-  design =
-    with_bonded(samples.bottle(), samples.part("sticker", "PP", 0.1), each("label", "bottle"))
+  design = attach(samples.bottle(), part("sticker", "PP", 0.1), each("label", "bottle"))
   expect blamed("Valdivia", design, "bottle").map(found => found.0) == ["label", "glue"]
 }
 
@@ -37,8 +30,8 @@ test "each part of a chain that holds a contaminant on is named" {
   // A foil is glued to a PP label, which is glued to the bottle.
   var design = samples.bottle_with([("label", "PP")])
   design.parts[2].grams = 0.5
-  design = with_bonded(design, samples.part("foil glue", "hot melt", 0.01), "label")
-  design = with_bonded(design, samples.part("foil", "aluminium", 0.1), "foil glue")
+  design = attach(design, part("foil glue", "hot melt", 0.01), "label")
+  design = attach(design, part("foil", "aluminium", 0.1), "foil glue")
   expect blamed("Valdivia", design, "bottle") == [
     ("foil", :contaminates("PET flake")),
     ("label", :holds_contaminant("PET flake")),
@@ -50,9 +43,9 @@ test "each part of a chain that holds a contaminant on is named" {
 test "a material that's over its limit in one stream isn't blamed in another that tolerates it" {
   // The bottle's paper label spoils the PET, and the can's is within the steel's 5%.
   var design = samples.bottle()
-  design.parts.push(samples.part("can", "steel", 40))
-  design = with_bonded(design, samples.part("lid", "aluminium", 3), "can")
-  design = with_bonded(design, samples.part("wrapper", "paper", 1), "can")
+  design.parts.push(part("can", "steel", 40))
+  design = attach(design, part("lid", "aluminium", 3), "can")
+  design = attach(design, part("wrapper", "paper", 1), "can")
   expect blamed("Ñuñoa", design, "can") == [("lid", :contaminates("steel scrap"))]
   expect blamed("Ñuñoa", design, "bottle").map(found => found.0) == ["label", "glue"]
 }
@@ -74,38 +67,21 @@ test "a sleeve that fools the optical sorter answers for the whole piece" {
 }
 
 test "a liner that has no outer surface isn't blamed for what the optical sorter sees" {
-  liner = Part { ..samples.part("liner", "PVC", 0.2), surface_cm2: 0 }
-  expect blamed("Ñuñoa", with_bonded(samples.sleeved_bottle(), liner, "cap"), "bottle")
+  liner = part("liner", "PVC", 0.2, surface_cm2: 0)
+  expect blamed("Ñuñoa", attach(samples.sleeved_bottle(), liner, "cap"), "bottle")
     == [("sleeve", :diverts("optical sorter"))]
 }
 
 test "a seal that's hidden under the cap isn't blamed for what the optical sorter sees" {
-  seal = Part { ..samples.part("seal", "PVC", 0.2), surface_cm2: 10 }
-  var design = with_bonded(samples.sleeved_bottle(), seal, "cap")
+  seal = part("seal", "PVC", 0.2, surface_cm2: 10)
+  var design = attach(samples.sleeved_bottle(), seal, "cap")
   design.parts[1].covers = "seal"
   expect blamed("Ñuñoa", design, "bottle") == [("sleeve", :diverts("optical sorter"))]
 }
 
-// Shrinks a label of 1 g onto the design's first part.
-fn with_band(take design: Design, name: Str, material: Str, surface_cm2: Area) -> Design {
-  body = Text(design.parts[0].name)
-  design.parts.push(Part {
-    ..samples.part(name, material, 1),
-    role: "label",
-    surface_cm2,
-    covers: body,
-  })
-
-  design.attachments.push(Attachment { part: name, to: body, method: "shrink fit" })
-  design
-}
-
 test "a label that hides a tub is named, with the lid that then shows most" {
-  tub = Part { ..samples.part("tub", "PET", 15), surface_cm2: 200 }
-  var design = with_band(Design { name: "tub", parts: [tub] }, "label", "paper", 110)
-  design.parts[1].size_mm = 60
-  design.parts.push(Part { ..samples.part("lid", "PP", 5), role: "cap", surface_cm2: 120 })
-  design.attachments.push(Attachment { part: "lid", to: "tub", method: "screw thread" })
+  tub = wrap(loose([part("tub", "PET", 15, surface_cm2: 200)]), part("label", "paper", 1, 60, 110))
+  design = attach(tub, part("lid", "PP", 5, surface_cm2: 120, role: "cap"), "tub", "screw thread")
   result = recyclability.assess(samples.example_rules(), design).districts[0]
   expect result.grade == "F" and result.recovered_grams == 5
   expect result.responsible == [
@@ -127,8 +103,8 @@ test "a label that hides a tub is named, with the lid that then shows most" {
 
 // A bottle of 850 cm², with a PVC band at the top and a paper one at the foot.
 fn banded_bottle(top: Area, foot: Area) -> Design {
-  bottle = Design { name: "bottle", parts: samples.bottle().parts[..1] }
-  with_band(with_band(bottle, "top", "PVC", top), "foot", "paper", foot)
+  topped = wrap(bare_bottle(), part("top", "PVC", 1, surface_cm2: top))
+  wrap(topped, part("foot", "paper", 1, surface_cm2: foot))
 }
 
 test "a second band is named if the bottle would show most without it, or win a tie" {
@@ -144,7 +120,7 @@ test "a second band isn't named if the first would hide the bottle anyway" {
 
 test "labels that only matter together aren't named" {
   // Without both paper bands the bottle would show 450 cm² to the top's 400, but without one, 350.
-  design = with_band(banded_bottle(400, 100), "neck", "paper", 100)
+  design = wrap(banded_bottle(400, 100), part("neck", "paper", 1))
   expect blamed("Ñuñoa", design, "bottle") == [("top", :diverts("optical sorter"))]
 }
 
@@ -171,7 +147,7 @@ test "a steel cap that pulls its bottle into the scrap is named" {
 }
 
 test "a liner that sinks its cap is named, though the cap alone would never get that far" {
-  design = with_bonded(samples.bottle(), samples.part("liner", "aluminium", 0.5), "cap")
+  design = attach(samples.bottle(), part("liner", "aluminium", 0.5), "cap")
   expect blamed("Ñuñoa", design, "cap") == [("liner", :diverts("PET wash"))]
 }
 
@@ -209,32 +185,16 @@ fn in_nunoa(rules: Rules, design: Design) -> (Text, Grams, List<(Text, Fault, Li
   (result.grade, result.recovered_grams, responsible)
 }
 
-fn bare_bottle() -> Design {
-  Design { name: "bottle", parts: samples.bottle().parts[..1] }
-}
+fn small_cap() -> Part { part("cap", "PET", 2, 30, 20, "cap") }
 
-fn with_cap(take design: Design, cap: Part) -> Design {
-  body = Text(design.parts[0].name)
-  design.parts.push(Part { ..cap, role: "cap" })
-  design.attachments.push(Attachment { part: cap.name, to: body, method: "screw thread" })
-  design
-}
-
-fn small_cap() -> Part {
-  Part { ..samples.part("cap", "PET", 2), size_mm: 30, surface_cm2: 20 }
-}
-
-fn spring() -> Part {
-  Part { ..samples.part("spring", "steel", 0.5), role: "liner", size_mm: 8, surface_cm2: 0 }
-}
+fn spring() -> Part { part("spring", "steel", 0.5, 8, 0, "liner") }
 
 test "a seal that has a bottle thrown out is named, and not the sleeve that only hid it" {
   var tables = copy samples.example_rules().tables
   tables.stages[2].routes.push(Route { when: :contains(["PVC"]), to: :discard })
   tables.stages[2].otherwise = :stage("PET wash")
-  seal = Part { ..samples.part("seal", "PVC", 0.2), role: "liner", size_mm: 26, surface_cm2: 0 }
-  var design = with_bonded(with_band(bare_bottle(), "sleeve", "paper", 600), seal, "bottle")
-  design.parts[1].size_mm = 90
+  sleeved = wrap(bare_bottle(), part("sleeve", "paper", 1, 90, 600))
+  design = attach(sleeved, part("seal", "PVC", 0.2, 26, 0, "liner"), "bottle")
 
   expect in_nunoa(Rules.new(tables), design)
     == ("F", 0, [("seal", :diverts("optical sorter"), ["bottle", "sleeve", "seal"], 29.2)])
@@ -248,7 +208,8 @@ test "a bottle isn't blamed for keeping its cap off a screen, if a spring then l
     Route { when: :smaller_than(50), to: :stage("PET wash") },
     Route { when: :contains(["steel"]), to: :stream("steel scrap") },
   ]
-  design = with_bonded(with_cap(bare_bottle(), small_cap()), spring(), "cap")
+  capped = attach(bare_bottle(), small_cap(), "bottle", "screw thread")
+  design = attach(capped, spring(), "cap")
   expect in_nunoa(Rules.new(tables), design)
     == (
       "F",
@@ -263,12 +224,11 @@ test "a bottle isn't blamed for keeping its cap off a screen, if a spring then l
 
 test "a spring that pulls a pump bottle into the scrap answers for both, whichever is heavier" {
   grams: Weight = each(15, 30)
-  pump = Part { ..samples.part("pump", "PP", grams), size_mm: 60, surface_cm2: 60 }
-  design = with_cap(bare_bottle(), pump)
+  design = attach(bare_bottle(), part("pump", "PP", grams, 60, 60, "cap"), "bottle", "screw thread")
   expect in_nunoa(samples.example_rules(), design) == ("A", 28 + grams, [])
 
   (grade, recovered, responsible) =
-    in_nunoa(samples.example_rules(), with_bonded(design, spring(), "pump"))
+    in_nunoa(samples.example_rules(), attach(design, spring(), "pump"))
   expect grade == "F" and recovered == 0
   expect responsible == [
     ("spring", :diverts("magnet"), ["bottle", "pump"], 28 + grams),
@@ -308,12 +268,8 @@ test "a bottle that its pump and sleeve outweigh is the misfit" {
 }
 
 test "a sleeve isn't blamed for a cap that the jug would have carried off anyway" {
-  jug = Design {
-    name: "jug",
-    parts: [Part { ..samples.part("jug", "HDPE", 30), surface_cm2: 500 }],
-  }
-
-  var design = with_cap(with_band(jug, "sleeve", "PP", 450), small_cap())
-  design.parts[1].grams = 2
+  jug = loose([part("jug", "HDPE", 30, surface_cm2: 500)])
+  sleeved = wrap(jug, part("sleeve", "PP", 2, surface_cm2: 450))
+  design = attach(sleeved, small_cap(), "jug", "screw thread")
   expect in_nunoa(samples.example_rules(), design) == ("B", 32, [("cap", :unrecovered, ["cap"], 2)])
 }

@@ -1,4 +1,4 @@
-import ./design { Attachment, Design, Part }
+import ./design { Design }
 import ./planning { Aim }
 import ./recyclability { Assessment }
 import ./rules { District, Tables }
@@ -86,9 +86,7 @@ test "346 districts can each have the largest population" {
   }
 }
 
-fn tray(grams: Grams) -> Design {
-  Design { name: "tray", parts: [samples.part("tray", "PET", grams)] }
-}
+fn tray(grams: Grams) -> Design { samples.loose([samples.part("tray", "PET", grams)]) }
 
 test "the heaviest package can be averaged over the largest country" {
   heaviest = Grams.units(Int.max_value())

@@ -76,8 +76,7 @@ test "a design is accepted just when its parts could be put on, one after anothe
     }
   }
 
-  attachments = part_names[1..].map(name => Attachment { part: name, to: "a", method: "bond" })
-  design = Design { name: "layers", parts, attachments }
+  design = samples.bonded(parts)
   if placed.size == parts.size {
     expect samples.checked(design).parts == parts
   } else {

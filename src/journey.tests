@@ -45,11 +45,7 @@ test "a piece is collected by its main material" {
 }
 
 test "parts that aren't attached can go to different services" {
-  design = Design {
-    name: "jar in a tray",
-    parts: [samples.part("jar", "glass", 200), samples.part("tray", "PET", 9)],
-  }
-
+  design = samples.loose([samples.part("jar", "glass", 200), samples.part("tray", "PET", 9)])
   expect journeys("Ñuñoa", design).map(journey => journey.service else "")
     == ["bottle bank", "kerbside"]
 }

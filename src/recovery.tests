@@ -1,18 +1,11 @@
 import ./blame { Responsibility }
-import ./design { Attachment, Design }
+import ./design { Design }
 import ./recyclability
 import ./rules { Service, Stage }
-import ./samples { attach, loose, part }
+import ./samples { attach, bonded, part }
 
 fn outcome(district: Str, design: Design) -> Outcome {
   evaluate(samples.example_rules(), samples.district(district), samples.checked(design))
-}
-
-// The first part, with each of the others bonded to it.
-fn bonded(parts: [Part]) -> Design {
-  attachments =
-    parts[1..].map(other => Attachment { part: other.name, to: parts[0].name, method: "bond" })
-  Design { name: "tray", parts, attachments }
 }
 
 test "a paper label that stays on spoils the PET" {
@@ -122,8 +115,8 @@ test "a district may have no services, and a service may go straight to a stream
   })
 
   rules = Rules.new(tables)
-  bottle = loose([part("bottle", "PET", 28, 90, 850)])
-  var design = attach(bottle, part("cap", "PP", 0.8, 30, 20, "cap"), "bottle", "screw thread")
+  var design =
+    attach(samples.bare_bottle(), part("cap", "PP", 0.8, 30, 20, "cap"), "bottle", "screw thread")
   [_, valdivia, putre] = recyclability.assess(rules, design).districts else panic("there are three")
   expect valdivia.grade == "F" and valdivia.recovered_grams == 0
   expect valdivia.parts.map(found => found.fate) == [:left_behind, :left_behind]
@@ -143,9 +136,8 @@ test "a district may have no services, and a service may go straight to a stream
 
 test "each material that's over its limit is listed, in each stream" {
   var design = bonded([part("tray", "PET", 90), part("film", "PVC", 1), part("tab", "paper", 2)])
-  design.parts.push(part("foil", "aluminium", 0.1))
   design.parts.push(part("can", "steel", 40))
-  design.attachments.push(Attachment { part: "foil", to: "can", method: "bond" })
+  design = attach(design, part("foil", "aluminium", 0.1), "can")
   expect outcome("Ñuñoa", design).contaminations.map(found => "{found.material} in {found.stream}")
     == ["PVC in PET flake", "paper in PET flake", "aluminium in steel scrap"]
 }

@@ -185,11 +185,9 @@ test "giving each route a stage of its own changes nothing in the blame but the 
 }
 
 // Whether a package of just these parts of one material, all in one piece, is recovered.
-fn is_recovered_apart(rules: Rules, given: [Part]) -> Bool {
-  parts = given.map(part => Part { ..part, covers: none })
-  attachments =
-    parts[1..].map(part => Attachment { part: part.name, to: parts[0].name, method: "bond" })
-  assess(rules, Design { name: "apart", parts, attachments }).districts[0].discarded_grams == 0
+fn is_recovered_apart(rules: Rules, parts: [Part]) -> Bool {
+  design = samples.bonded(parts.map(part => Part { ..part, covers: none }))
+  assess(rules, design).districts[0].discarded_grams == 0
 }
 
 test "a part is only the misfit if it, or the body that carries it, would be lost without the rest" (
@@ -347,8 +345,8 @@ test "a rubbish truck doesn't change what a member is advised to do" {
 test "a sleeve that's said to cover a band hides none of the bottle" {
   var design = samples.sleeved_bottle()
   design.parts[2].material = "paper"
-  design.parts.push(Part { ..samples.part("band", "paper", 0.1), surface_cm2: 10 })
-  design.attachments.push(Attachment { part: "band", to: "bottle", method: "shrink fit" })
+  band = samples.part("band", "paper", 0.1, surface_cm2: 10)
+  design = samples.attach(design, band, "bottle", "shrink fit")
   expect grades_allowing("C", design)[0] == ("F", none)
   design.parts[2].covers = "band"
   expect grades_allowing("C", design)[0] == ("B", none)

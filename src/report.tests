@@ -31,7 +31,7 @@ test "a material that's tolerated, but not so much of it" {
 }
 
 test "the districts where a substitution does harm are printed with it" {
-  jar = Design { name: "jar", parts: [samples.part("jar", "glass", 200)] }
+  jar = samples.loose([samples.part("jar", "glass", 200)])
   expect lines(jar).last_items(3) == [
     "Use PET for jar, instead of glass:",
     "raises Valdivia from F to A (100.00%)",
@@ -41,7 +41,7 @@ test "the districts where a substitution does harm are printed with it" {
 
 test "a share is never printed as a threshold that it misses" {
   parts = [samples.part("tray", "PET", 949.999), samples.part("pad", "paper", 50.001)]
-  expect lines(Design { name: "tray", parts })
+  expect lines(samples.loose(parts))
     .has("Ñuñoa: grade B, 949.999 g recovered (94.99%), 50.001 g discarded")
 }
 

@@ -66,32 +66,19 @@ pub fn bottle_with(changes: [(Str, Str)]) -> Design {
 // A PET bottle with a PP cap, in a PVC sleeve that hides nearly all of it.
 pub fn sleeved_bottle() -> Design { Design.read(sleeved_json) }
 
+// The example bottle's body of 28 g and 850 cm², with nothing on it.
+pub fn bare_bottle() -> Design { loose(bottle().parts[..1]) }
+
 // A PET bottle that's nearly all recovered, though the PVC liner of its cap spoils a stream.
 pub fn lined_bottle() -> Design {
-  Design {
-    name: "lined bottle",
-    parts: [
-      Part { ..part("bottle", "PET", 28), size_mm: 90, surface_cm2: 850 },
-      Part { ..part("cap", "PP", 1.1), role: "cap", size_mm: 28, surface_cm2: 20 },
-      Part { ..part("liner", "PVC", 0.2), role: "liner", size_mm: 26, surface_cm2: 0 },
-    ],
-    attachments: [
-      Attachment { part: "cap", to: "bottle", method: "screw thread" },
-      Attachment { part: "liner", to: "cap", method: "bond" },
-    ],
-  }
+  capped = attach(bare_bottle(), part("cap", "PP", 1.1, 28, 20, "cap"), "bottle", "screw thread")
+  attach(capped, part("liner", "PVC", 0.2, 26, 0, "liner"), "cap")
 }
 
 // A PET tub with a PP lid, which shows a little more than the tub does.
 pub fn tub() -> Design {
-  Design {
-    name: "tub",
-    parts: [
-      Part { ..part("tub", "PET", 15), surface_cm2: 200 },
-      Part { ..part("lid", "PP", 5), role: "cap", surface_cm2: 220 },
-    ],
-    attachments: [Attachment { part: "lid", to: "tub", method: "screw thread" }],
-  }
+  open = loose([part("tub", "PET", 15, surface_cm2: 200)])
+  attach(open, part("lid", "PP", 5, surface_cm2: 220, role: "cap"), "tub", "screw thread")
 }
 
 // A glass jar of 190 g, with a steel lid and a paper label.
@@ -105,12 +92,7 @@ pub fn jar(label_grams: Weight = 1) -> Design {
 pub fn light_pump_bottle() -> Design {
   pet = loose([part("bottle", "PET", 10, 90, 300)])
   pumped = attach(pet, part("pump", "PP", 9, 30, 20, "cap"), "bottle", "screw thread")
-  attach(
-    pumped,
-    part("sleeve", "PP", 2, 60, 260, "label", covers: "bottle"),
-    "bottle",
-    "shrink fit",
-  )
+  wrap(pumped, part("sleeve", "PP", 2, 60, 260))
 }
 
 // The design, with the named parts marked as fixed and as optional.
@@ -146,13 +128,26 @@ pub fn attach(take design: Design, added: Part, to: Str, method: Str = "bond") -
   design
 }
 
+// The design, with a label that's shrunk onto its first part, and covers it.
+pub fn wrap(design: Design, label: Part) -> Design {
+  under = Text(design.parts[0].name)
+  attach(design, Part { ..label, role: "label", covers: under }, under, "shrink fit")
+}
+
+// The first part, with each of the others bonded to it.
+pub fn bonded(parts: [Part]) -> Design {
+  var design = loose(parts[..1])
+  for other in parts[1..] { design = attach(design, other, parts[0].name) }
+  design
+}
+
 pub fn recast(part: Str, instead_of: Str, material: Str) -> Change {
   :material(MaterialChange { part, instead_of, material })
 }
 
-// Changes how the sleeve is attached to the bottle.
-pub fn refit(instead_of: Str, method: Str) -> Change {
-  :method(MethodChange { part: "sleeve", to: "bottle", instead_of, method })
+// Changes an attachment, which is the sleeve's to the bottle unless it names others.
+pub fn refit(instead_of: Str, method: Str, part: Str = "sleeve", to: Str = "bottle") -> Change {
+  :method(MethodChange { part, to, instead_of, method })
 }
 
 pub fn omit(part: Str) -> Change { :leave_out(Omission { part }) }

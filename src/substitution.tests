@@ -1,7 +1,6 @@
 import ./design { Attachment }
 import ./recyclability
-import ./redesign { MaterialChange, MethodChange }
-import ./samples
+import ./samples { marked, recast, refit }
 
 fn suggested(design: Design, rules_json: Str = samples.rules_json) -> List<Substitution> {
   recyclability.assess(Rules.read(rules_json), design).substitutions
@@ -9,11 +8,7 @@ fn suggested(design: Design, rules_json: Str = samples.rules_json) -> List<Subst
 
 test "glue that washes off frees the label" {
   expect suggested(samples.bottle())[0] == Substitution {
-    change: :material(MaterialChange {
-      part: "glue",
-      instead_of: "hot melt",
-      material: "wash-off glue",
-    }),
+    change: recast("glue", "hot melt", "wash-off glue"),
     raises: [
       GradeChange { district: "Ñuñoa", from: "F", to: "A", recovered_grams: 30.2 },
       GradeChange { district: "Valdivia", from: "F", to: "B", recovered_grams: 28 },
@@ -23,14 +18,8 @@ test "glue that washes off frees the label" {
 }
 
 test "a perforated sleeve comes off before the optical sorter" {
-  perforated = MethodChange {
-    part: "sleeve",
-    to: "bottle",
-    instead_of: "shrink fit",
-    method: "perforated shrink fit",
-  }
-
-  expect suggested(samples.sleeved_bottle()).map(found => found.change).has(:method(perforated))
+  perforate = refit("shrink fit", "perforated shrink fit")
+  expect suggested(samples.sleeved_bottle()).map(found => found.change).has(perforate)
 }
 
 test "of two that do as well, a part's comes before an attachment's" {
@@ -38,16 +27,13 @@ test "of two that do as well, a part's comes before an attachment's" {
     GradeChange { district: "Ñuñoa", from: "C", to: "A", recovered_grams: 21 },
   ]
   found = suggested(samples.light_pump_bottle())
-  expect found.map(one => one.change) == [
-    samples.recast("bottle", "PET", "HDPE"),
-    samples.refit("shrink fit", "perforated shrink fit"),
-  ]
+  expect found.map(one => one.change)
+    == [recast("bottle", "PET", "HDPE"), refit("shrink fit", "perforated shrink fit")]
   expect found.all(one => one.raises == raises and one.lowers == [])
 }
 
 test "a fixed part keeps its material, but its attachment may change" {
-  var design = samples.sleeved_bottle()
-  design.parts[2].fixed = true
+  design = marked(samples.sleeved_bottle(), fixed: ["sleeve"])
   [only] = suggested(design) else panic("just the attachment can change")
   expect only.change is :method(swap) and swap.method == "perforated shrink fit"
   expect only.raises[0]
@@ -55,13 +41,12 @@ test "a fixed part keeps its material, but its attachment may change" {
 }
 
 test "a single substitution never leaves out an optional part" {
-  var design = samples.lined_bottle()
-  design.parts[2].optional = true
+  design = marked(samples.lined_bottle(), optional: ["liner"])
   expect suggested(design) == suggested(samples.lined_bottle())
 }
 
 test "a substitution that helps in one district says where it does harm" {
-  jar = Design { name: "jar", parts: [samples.part("jar", "glass", 200)] }
+  jar = samples.loose([samples.part("jar", "glass", 200)])
   [to_pet] = suggested(jar) else panic("only PET helps")
   expect to_pet.raises.map(moved => moved.district) == ["Valdivia"]
   expect to_pet.lowers
@@ -77,7 +62,7 @@ test "a grade is raised or lowered by its place on the scale, whatever it's call
   expect suggested(design, renamed)[0].raises.map(moved => "{moved.from} to {moved.to}")
     == ["0 to A+", "0 to A+"]
 
-  jar = Design { name: "jar", parts: [samples.part("jar", "glass", 200)] }
+  jar = samples.loose([samples.part("jar", "glass", 200)])
   expect suggested(jar, renamed)[0].lowers
     == [GradeChange { district: "Putre", from: "A+", to: "0", recovered_grams: 0 }]
 }
@@ -90,7 +75,7 @@ test "recovering more isn't enough, if the grade stays the same" {
 test "ending a contamination can raise a grade, even if no more is recovered" {
   expect suggested(samples.lined_bottle()) == [
     Substitution {
-      change: :material(MaterialChange { part: "liner", instead_of: "PVC", material: "HDPE" }),
+      change: recast("liner", "PVC", "HDPE"),
       raises: [
         GradeChange { district: "Ñuñoa", from: "C", to: "A", recovered_grams: 29.3 },
         GradeChange { district: "Valdivia", from: "C", to: "A", recovered_grams: 28 },
@@ -127,18 +112,13 @@ test "an attachment that's listed twice is suggested once, and gives the promise
     `"HDPE": 0.95`,
     `"HDPE": 1.01`,
   )
-  screwed = Attachment { part: "cap", to: "jar", method: "screw thread" }
-  again = each(screwed, Attachment { ..screwed, part: "jar", to: "cap" })
-  var design = Design {
-    name: "jar",
-    parts: [samples.part("jar", "PP", 90), samples.part("cap", "HDPE", 10)],
-    attachments: [screwed, again],
-  }
-
-  bonded = MethodChange { part: "cap", to: "jar", instead_of: "screw thread", method: "bond" }
+  jar = samples.loose([samples.part("jar", "PP", 90)])
+  var design = samples.attach(jar, samples.part("cap", "HDPE", 10), "jar", "screw thread")
+  (part, to) = each(("cap", "jar"), ("jar", "cap"))
+  design.attachments.push(Attachment { part, to, method: "screw thread" })
   expect suggested(design, rules_json).filter(found => found.change is :method(_)) == [
     Substitution {
-      change: :method(bonded),
+      change: refit("screw thread", "bond", part: "cap", to: "jar"),
       raises: [GradeChange { district: "Ñuñoa", from: "B", to: "A", recovered_grams: 100 }],
       lowers: [],
     },
