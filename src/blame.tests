@@ -1,9 +1,10 @@
 import ./design { Area, Design, Weight }
 import ./model
 import ./recovery
-import ./recyclability
+import ./recyclability { DistrictResult }
 import ./rules { Route }
 import ./samples { attach, bare_bottle, loose, part, wrap }
+import ./worlds
 
 // Returns the names and faults of the parts that are responsible for the loss of one.
 fn blamed(district_name: Str, design: Design, lost: Str) -> List<(Text, Fault)> {
@@ -272,4 +273,104 @@ test "a sleeve isn't blamed for a cap that the jug would have carried off anyway
   sleeved = wrap(jug, part("sleeve", "PP", 2, surface_cm2: 450))
   design = attach(sleeved, small_cap(), "jug", "screw thread")
   expect in_nunoa(samples.example_rules(), design) == ("B", 32, [("cap", :unrecovered, ["cap"], 2)])
+}
+
+test "every loss has a part responsible for it, and nothing else does" (seed: u16) {
+  for (rules, design) in worlds.batch(seed, worlds.world) {
+    for result in recyclability.assess(rules, design).districts {
+      for part in result.parts {
+        expect result.responsible.any(found => found.lost_parts.has(part.name))
+          == (part.fate is not :recovered(_))
+      }
+
+      for found in result.responsible {
+        expect found.lost_grams
+          == design.parts.filter(part => found.lost_parts.has(part.name)).sum(part => part.grams)
+      }
+    }
+  }
+}
+
+fn blames_in(result: DistrictResult) -> List<model.Blame> {
+  result.responsible.flat_map(found => found.lost_parts.map(lost => model.Blame {
+    lost,
+    culprit: found.part,
+    fault: found.fault,
+  }))
+}
+
+fn in_order(blames: [model.Blame]) -> List<model.Blame> { blames.sorted_by(found => "{found}") }
+
+fn check_blames(rules: Rules, design: Design) {
+  for index, result in recyclability.assess(rules, design).districts {
+    expected = model.blames(rules.tables, rules.tables.districts[index], design)
+    expect in_order(blames_in(result)) == in_order(expected)
+    expect result.responsible.map(found => -found.lost_grams).is_sorted()
+  }
+}
+
+test "each loss is blamed on the same parts as in the model" (seed: u16) {
+  for (rules, design) in worlds.batch(seed, worlds.world) { check_blames(rules, design) }
+}
+
+test "a layered package's losses are blamed on the same parts as in the model" (seed: u16) {
+  rules = samples.example_rules()
+  for design in worlds.batch(seed, worlds.layered_design) { check_blames(rules, design) }
+}
+
+test "losses at stages with many routes are blamed on the same parts as in the model" (seed: u16) {
+  for (rules, design) in worlds.batch(seed, worlds.branching_world) { check_blames(rules, design) }
+}
+
+fn check_a_stage_per_route(rules: Rules, design: Design) {
+  split = recyclability.assess(worlds.with_a_stage_per_route(rules), design)
+  for index, result in recyclability.assess(rules, design).districts {
+    var blames = blames_in(split.districts[index])
+    for edit found in blames {
+      if found.fault is :diverts(stage) { found.fault = :diverts(stage.cut('/').0) }
+    }
+
+    expect in_order(blames_in(result)) == in_order(blames)
+  }
+}
+
+test "giving each route a stage of its own changes nothing in the blame but the stages' names" (
+  seed: u16,
+) {
+  for (rules, design) in worlds.batch(seed, worlds.world) { check_a_stage_per_route(rules, design) }
+  for (rules, design) in worlds.batch(seed, worlds.branching_world) {
+    check_a_stage_per_route(rules, design)
+  }
+}
+
+// Whether a package of just these parts of one material, all in one piece, is recovered.
+fn is_recovered_apart(rules: Rules, parts: [Part]) -> Bool {
+  design = samples.bonded(parts.map(part => Part { ..part, covers: none }))
+  recyclability.assess(rules, design).districts[0].discarded_grams == 0
+}
+
+test "a part is only the misfit if it, or the body that carries it, would be lost without the rest" (
+  seed: u16,
+) {
+  for (rules, design) in worlds.batch(seed, worlds.one_test_world) {
+    result = recyclability.assess(rules, design).districts[0]
+    if result.discarded_grams == 0 { continue }
+
+    body = model.of_main_material(design.parts)
+    victims = design.parts
+      .filter(
+        part => is_recovered_apart(rules, [part])
+          and (body.has(part) or is_recovered_apart(rules, body))
+      )
+      .map(part => Text(part.name))
+
+    // Whoever sends the piece the wrong way answers for every victim, whatever it's made of.
+    for found in result.responsible {
+      if found.fault is :diverts(_) {
+        expect found.lost_parts == victims
+      } else {
+        expect found.lost_parts == [found.part] and not victims.has(found.part)
+      }
+    }
+  }
 }

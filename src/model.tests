@@ -6,6 +6,7 @@ import ./input { Grams }
 import ./recovery { Contamination, Fate }
 import ./recyclability { HeldDown, PartResult }
 import ./rules { Destination, District, Stage, Tables, Test }
+import ./substitution { GradeChange }
 
 // The contaminations are in order of stream, and then of material.
 pub data Expected {
@@ -53,6 +54,25 @@ pub fn expected(tables: Tables, district: District, design: Design) -> Expected 
     .map(ending => Text(ending.part.name))
   held_down = if grade == earned[0].name { none } else { HeldDown { from: earned[0].name, by } }
   Expected { parts, contaminations, recovered, grade, held_down }
+}
+
+// The design's grade in each district.
+pub fn grades(tables: Tables, design: Design) -> List<Text> {
+  tables.districts.map(district => expected(tables, district, design).grade)
+}
+
+// How each district's grade moves from the one in `before`, if the design becomes `changed`.
+pub fn moves(tables: Tables, before: [Text], changed: Design) -> List<GradeChange> {
+  List.filled_by(before.size, index => {
+    (district, from) = (tables.districts[index], before[index])
+    after = expected(tables, district, changed)
+    GradeChange { district: district.name, from, to: after.grade, recovered_grams: after.recovered }
+  })
+}
+
+// The best grade has rank 0.
+pub fn rank(tables: Tables, name: Str) -> Size {
+  tables.grades.find_where(grade => grade.name == name) else panic("no such grade")
 }
 
 fn endings_of(tables: Tables, district: District, design: Design) -> List<Ending> {
@@ -206,7 +226,7 @@ fn judged(
 
 pub data Blame { lost: Text, culprit: Text, fault: Fault }
 
-// Who answers for each loss, by the rules in NOTES.md.
+// Who answers for each loss, by the rules in README.md and NOTES.md.
 pub fn blames(tables: Tables, district: District, design: Design) -> List<Blame> {
   endings = endings_of(tables, district, design)
   contaminations = excesses(tables, endings)

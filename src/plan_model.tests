@@ -1,18 +1,17 @@
 // A slow, plain version of planning. It lists every plan, grades each with the model, and sorts
 // them. It shares only types with the real code.
 import ./design { Attachment, Design, Part }
-import ./model
+import ./model { rank }
 import ./planning { Aim, Plan }
 import ./redesign { Change, MaterialChange, MethodChange, Omission }
 import ./rules { Tables }
-import ./substitution { GradeChange }
 
 // A plan that's being drawn up. Its design still has all that the given one does, in the same
 // positions. Each change has a place: that of its part or attachment, and then of the offer.
 data Draft { design: Design, gone: List<Text>, changes: List<Change>, places: List<(Int, Int)> }
 
 pub fn expected(tables: Tables, design: Design, aim: Aim) -> Plan {
-  before = tables.districts.map(district => model.expected(tables, district, design).grade)
+  before = model.grades(tables, design)
   allowed = drafts(tables, design, aim.max_changes)
     .filter(draft => holds_together(design, draft))
     .map(draft => (graded(tables, before, aim, draft), draft.places))
@@ -97,12 +96,7 @@ fn holds_together(design: Design, draft: Draft) -> Bool {
 
 fn graded(tables: Tables, before: [Text], aim: Aim, draft: Draft) -> Plan {
   changed = draft.finished()
-  districts = List.filled_by(before.size, index => {
-    (district, from) = (tables.districts[index], before[index])
-    after = model.expected(tables, district, changed)
-    GradeChange { district: district.name, from, to: after.grade, recovered_grams: after.recovered }
-  })
-
+  districts = model.moves(tables, before, changed)
   Plan {
     aim: aim.grade,
     grams: changed.parts.sum(part => part.grams),
@@ -113,9 +107,4 @@ fn graded(tables: Tables, before: [Text], aim: Aim, draft: Draft) -> Plan {
       .map(moved => moved.district),
     design: changed,
   }
-}
-
-// The best grade has rank 0.
-pub fn rank(tables: Tables, name: Str) -> Size {
-  tables.grades.find_where(grade => grade.name == name) else panic("no such grade")
 }

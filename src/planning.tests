@@ -1,8 +1,10 @@
 import json
 import ./design { Attachment, Part }
+import ./model
 import ./plan_model
 import ./recyclability
 import ./samples { marked, omit, recast, refit }
+import ./substitution { Substitution }
 import ./worlds
 
 fn planned(design: Design, grade: Str, max_changes: Int = 3) -> Plan {
@@ -119,6 +121,21 @@ test "a substitution that lowers a grade anywhere is no plan" {
   expect plan.moves() == [("F", "F", 5), ("C", "C", 15)]
 }
 
+test "a rubbish truck doesn't change what a member is advised to do" {
+  rules = samples.rules_with_trucks(are_first: each(false, true))
+  assessment = recyclability.assess(rules, samples.bottle(), Aim { grade: "A" })
+  change = recast("glue", "hot melt", "wash-off glue")
+  raises: List<GradeChange> = [
+    GradeChange { district: "Ñuñoa", from: "F", to: "A", recovered_grams: 30.2 },
+    GradeChange { district: "Valdivia", from: "F", to: "B", recovered_grams: 28 },
+  ]
+  expect assessment.substitutions == [Substitution { change, raises, lowers: [] }]
+
+  plan = assessment.plan else panic("there's an aim")
+  expect plan.changes == [change] and plan.districts[..2] == raises
+  expect plan.short == ["Valdivia", "Putre"]
+}
+
 test "like parts change one at a time, so a pack of six gets no substitution and no plan" {
   bottle = samples.bottle()
   var pack = Design { name: "six bottles", parts: [] }
@@ -185,7 +202,7 @@ test "a member who saves a plan's design gets the grades that it promised, and n
     expect plan.districts.size == after.districts.size
     for index, result in after.districts {
       from = before.districts[index].grade
-      expect plan_model.rank(rules.tables, result.grade) <= plan_model.rank(rules.tables, from)
+      expect model.rank(rules.tables, result.grade) <= model.rank(rules.tables, from)
       expect plan.districts[index] == GradeChange {
         district: result.district,
         from,

@@ -80,7 +80,7 @@ test "the heaviest package that can be described is graded" {
   expect outcome("Ñuñoa", design).discarded == 0.001
 }
 
-test "a service can discard what it collects" {
+test "a piece that only a rubbish truck takes is discarded there" {
   district = District {
     name: "Colchane",
     services: [Service { name: "truck", collects: ["PET"], to: :discard }],
@@ -88,6 +88,18 @@ test "a service can discard what it collects" {
 
   tray = samples.checked(bonded([part("tray", "PET", 9)]))
   expect evaluate(samples.example_rules(), district, tray).fates == [:rejected("truck")]
+}
+
+test "a rubbish truck recovers nothing, and only takes what no other service will" {
+  rules = samples.rules_with_trucks(are_first: each(false, true))
+  results = recyclability.assess(rules, samples.bottle_with([("glue", "wash-off glue")])).districts
+  expect results.map(result => (result.grade, result.recovered_grams))
+    == [("A", 30.2), ("B", 28), ("F", 0)]
+
+  (valdivia, putre) = (results[1], results[2])
+  expect valdivia.parts.all(part => part.service == "punto limpio")
+  expect valdivia.parts[1].fate == :not_collected("polyolefin flake")
+  expect putre.parts.map(part => part.fate) == List.filled(4, Fate.rejected("rubbish truck"))
 }
 
 test "a service counts as collecting even if its stage discards everything" {

@@ -1,6 +1,8 @@
 import ./design { Attachment }
 import ./recyclability
 import ./samples { marked, recast, refit }
+import ./substitution_model
+import ./worlds
 
 fn suggested(design: Design, rules_json: Str = samples.rules_json) -> List<Substitution> {
   recyclability.assess(Rules.read(rules_json), design).substitutions
@@ -133,4 +135,28 @@ test "an attachment that's listed twice keeps its suggestion" {
   (part, to) = each(("sleeve", "bottle"), ("bottle", "sleeve"))
   design.attachments.push(Attachment { part, to, method: "shrink fit" })
   expect suggested(design) == suggested(samples.sleeved_bottle())
+}
+
+test "the substitutions are all those that raise a grade in the model, with the grades that they give" (
+  seed: u16,
+) {
+  for (rules, design) in worlds.batch(seed, worlds.world) {
+    expect recyclability.assess(rules, design).substitutions
+      == substitution_model.expected(rules.tables, design)
+  }
+}
+
+// The proof of this leaves out that the new design is accepted.
+test "a member who makes a suggested substitution gets the grades that it promised" (seed: u16) {
+  for (rules, design) in worlds.batch(seed, worlds.world) {
+    suggestions = recyclability.assess(rules, design).substitutions
+    for (change, changed) in substitution_model.redesigns(rules.tables, design) {
+      suggested = suggestions.first_where(found => found.change == change) else continue
+      grades = Map.of(
+        recyclability.assess(rules, changed).districts,
+        result => (result.district, result.grade),
+      )
+      for moved in suggested.raises + suggested.lowers { expect grades[moved.district] == moved.to }
+    }
+  }
 }
