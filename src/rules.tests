@@ -92,6 +92,12 @@ fn populations(source: Str) -> List<Int?> {
   Rules.read(source).tables.districts.map(district => district.population)
 }
 
+const populated_example: Str = embed "../example/rules-with-populations.json"
+
+test "the example's two sets of rules differ only in their populations" {
+  expect Rules.read(populated_example).tables == Rules.read(samples.populated_json()).tables
+}
+
 test "every district has a population, or none does" {
   expect populations(samples.rules_json) == [none, none, none]
   expect populations(samples.populated_json("100000000", "1")) == [100_000_000, 1, 2500]

@@ -7,6 +7,7 @@ import ./rules { District, Rules, Service }
 pub const rules_json: Str = embed "../example/rules.json"
 pub const bottle_json: Str = embed "../example/bottle.json"
 pub const sleeved_json: Str = embed "../example/sleeved-bottle.json"
+const lined_json: Str = embed "../example/lined-bottle.json"
 
 pub fn example_rules() -> Rules { Rules.read(rules_json) }
 
@@ -70,10 +71,7 @@ pub fn sleeved_bottle() -> Design { Design.read(sleeved_json) }
 pub fn bare_bottle() -> Design { loose(bottle().parts[..1]) }
 
 // A PET bottle that's nearly all recovered, though the PVC liner of its cap spoils a stream.
-pub fn lined_bottle() -> Design {
-  capped = attach(bare_bottle(), part("cap", "PP", 1.1, 28, 20, "cap"), "bottle", "screw thread")
-  attach(capped, part("liner", "PVC", 0.2, 26, 0, "liner"), "cap")
-}
+pub fn lined_bottle() -> Design { Design.read(lined_json) }
 
 // A PET tub with a PP lid, which shows a little more than the tub does.
 pub fn tub() -> Design {
