@@ -96,8 +96,9 @@ fn Search.best(self, max_changes: Int) -> Candidate {
 
   var best = @candidate([]) else panic("the plan of no changes is allowed")
   for size in 1..max_changes + 1 {
-    // It's the best of all the shorter plans.
     invariant best.picks.size < size and @is_found(best)
+
+    // It's the best of all the shorter plans.
     invariant every other: Candidate {
       if @is_found(other) and other.picks.size < size { best.is_as_good_as(other) }
     }

@@ -35,10 +35,6 @@ pub fn find(
 
   var found = List<Substitution>()
   for change in redesign.offers(rules, design) {
-    invariant every substitution in found {
-      was_tried(rules, design, grades_of(outcomes), substitution)
-    }
-
     // Without this, the claim on what's permitted takes the prover's longer search.
     invariant every substitution in found {
       substitution.change is not :leave_out(_)
@@ -99,7 +95,6 @@ fn compare(rules: Rules, change: Change, changed: Package, outcomes: [Outcome]) 
     before = outcomes[index].grade
     after = recovery.evaluate(rules, district, changed)
     proof grading.better_starts_higher(rules, before, after.grade)
-    proof grading.better_starts_higher(rules, after.grade, before)
     moved = GradeChange {
       district: district.name,
       from: before.name,
@@ -108,7 +103,6 @@ fn compare(rules: Rules, change: Change, changed: Package, outcomes: [Outcome]) 
     }
 
     prove moved == moves[index]
-    prove moves[..index + 1] == moves[..index] + [moved]
     if after.grade.is_better_than(before) {
       substitution.raises.push(moved)
     } else if before.is_better_than(after.grade) {

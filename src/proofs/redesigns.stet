@@ -78,7 +78,6 @@ proof fn tried_package_is_remade(
       }
     }
   } by {
-    prove revision.parts == redesign.parts and revision.attachments == redesign.attachments
     design_has_one_package(redesign, changed, remade)
   }
 }
